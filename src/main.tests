@@ -1,0 +1,58 @@
+// These tests run the real main on a simulated network and clock.
+import tasks
+import server/scenarios { checkpoint, send_sigterm, wait, write_bytes }
+
+fn with_server(scenario: fn()) {
+  scenarios.run(main, settings: ["--listen", "127.0.0.1:8090"], scenario)
+}
+
+// Sends text on the named connection, which stays open, and returns what arrives within a second.
+fn send(connection: Str, text: Str) -> Text {
+  write_bytes(connection, text, 1s).bytes().utf8_lossy()
+}
+
+test "consoles that work at once each have their own routes" with scenarios {
+  with_server(() => {
+    replies = simulate(only: [], () => tasks.map_index(3, i => send("c{i}", "ROUTE north\r\n")))
+    expect replies == ["OK route north\n", "OK route north\n", "OK route north\n"]
+  })
+}
+
+test "a stranger's first line closes the connection, but a later slip doesn't" with scenarios {
+  with_server(() => {
+    unknown = "ERR unknown-command there's no such command\n"
+    reply = write_bytes("stranger", "EHLO there\nROUTE north\n", 1s)
+    expect reply.bytes() == unknown.bytes and reply.is_closed()
+
+    replies = send("trainee", "\nROUTE a\nRUOTE b\nROUTE b\n")
+    expect replies == "OK route a\n{unknown}OK route b\n"
+  })
+}
+
+test "a line that's too long closes the connection" with scenarios {
+  with_server(() => {
+    reply = write_bytes("a", "STOP {"x".repeat(1_020)}\n", 1s)
+    expect reply.bytes() == "BYE a line can have at most 1024 bytes\n" and reply.is_closed()
+  })
+}
+
+test "an exercise survives a break, but not an hour of silence" with scenarios {
+  with_server(() => {
+    expect send("a", "ROUTE north\n") == "OK route north\n"
+    wait(59m)
+    expect send("a", "STOP 1 Elm St\n") == "OK stop 1 route north address 1 Elm St\n"
+    wait(61m)
+    expect send("a", "") == "BYE the console was silent for too long\n"
+  })
+}
+
+test "a shutdown doesn't wait for an idle console" with scenarios {
+  with_server(() => {
+    expect send("a", "ROUTE north\n") == "OK route north\n"
+    since = checkpoint()
+    send_sigterm()
+    expect since.exit_codes() == [0]
+    elapsed_ms = checkpoint().at - since.at
+    expect elapsed_ms < 1000
+  })
+}

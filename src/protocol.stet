@@ -1,0 +1,25 @@
+// Parses a line into a command. README.md lists the commands.
+import ./refusal { Refusal }
+import ./routes { Address, RouteName }
+
+pub type Command = route(RouteName) | stop(Address)
+
+table Verb | usage: Str {
+  route    | "ROUTE name (one word, up to 32 bytes)"
+  stop     | "STOP address (up to 100 bytes)"
+}
+
+pub fn parse(line: [u8]) -> Command {
+  words = (line.utf8() else fail Refusal.unknown_command).words().list()
+  first = words.first() else fail Refusal.unknown_command
+  verb = Verb.from_name(first.lower_ascii()) else fail Refusal.unknown_command
+  parse_arguments(verb, words[1..]) else fail Refusal.usage(verb.usage)
+}
+
+fn parse_arguments(verb: Verb, arguments: [Str]) -> Command? {
+  match (verb, arguments) {
+    (:route, [name]) => :route(try RouteName.of(name))
+    (:stop, _) => :stop(try Address.of(arguments.join(" ")))
+    else => none
+  }
+}

@@ -1,0 +1,23 @@
+// Why a command was refused. A refused command changes nothing.
+
+pub type Refusal =
+  | unknown_command
+  | usage(Text)
+  | over_quota(limit: Int, things: Text)
+  | no_route
+  | duplicate_route
+  | duplicate_address
+
+// The word after ERR is for the console, and the rest is for the trainee.
+pub fn Refusal.reply(self) -> Text {
+  explanation: Text = match self {
+    :unknown_command => "unknown-command there's no such command"
+    :usage(form) => "usage {form}"
+    :over_quota(limit, things) => "quota an exercise can have at most {limit} {things}"
+    :no_route => "no-route begin a ROUTE first"
+    :duplicate_route => "duplicate there's already a route with that name"
+    :duplicate_address => "duplicate that address is already a stop"
+  }
+
+  "ERR {explanation}\n"
+}

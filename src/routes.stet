@@ -1,0 +1,47 @@
+// The delivery routes. Stops are numbered from 0 in walking order, straight on from one route to
+// the next, so mail that's in order of stop is also in order for every route.
+import unicode
+import ./refusal { Refusal }
+
+// These quotas bound one connection's memory.
+const max_routes = 1_000
+const max_stops = 20_000
+
+pub type RouteName = Text where is_printable(it) and 1 <= it.size <= 32 and not it.has(' ')
+pub type Address = Text where is_printable(it) and 1 <= it.size <= 100
+
+fn is_printable(text: Str) -> Bool { text.chars.all(c => not c.is_unsafe_to_print()) }
+
+pub data Stop { route: Size, address: Address }
+
+pub type Routes {
+  pub readonly names: List<RouteName> = [],
+  pub readonly stops: List<Stop> = [],
+  name_keys: Set<Text> = Set(),
+  stops_by_address_key: Map<Text, Size> = Map(),
+}
+
+pub fn Routes.new() -> Routes { Routes {} }
+
+pub fn Routes.begin_route(edit self, name: RouteName) {
+  if @names.size >= max_routes { fail Refusal.over_quota(max_routes, "routes") }
+  if not @name_keys.add(unicode.name_key(name)) { fail Refusal.duplicate_route }
+  @names.push(name)
+}
+
+// Adds a stop to the end of the latest route.
+pub fn Routes.add_stop(edit self, address: Address) {
+  if @names.is_empty() { fail Refusal.no_route }
+  if @stops.size >= max_stops { fail Refusal.over_quota(max_stops, "stops") }
+  if @find_stop(address) is not none { fail Refusal.duplicate_address }
+  @stops_by_address_key[unicode.name_key(address)] = @stops.size
+  @stops.push(Stop { route: @names.size - 1, address })
+}
+
+pub fn Routes.find_stop(self, address: Address) -> Size? {
+  @stops_by_address_key.get(unicode.name_key(address))
+}
+
+pub fn Routes.describe(self, stop: Size) -> Text {
+  "stop {stop + 1} route {@names[@stops[stop].route]} address {@stops[stop].address}"
+}
