@@ -1,12 +1,19 @@
 // Parses a line into a command. README.md lists the commands.
+import ./plan { BinCount, Capacity }
 import ./refusal { Refusal }
 import ./routes { Address, RouteName }
 
-pub type Command = route(RouteName) | stop(Address)
+pub type Command =
+  | route(RouteName)
+  | stop(Address)
+  | setup(bins: BinCount, capacity: Capacity)
+  | plan
 
 table Verb | usage: Str {
   route    | "ROUTE name (one word, up to 32 bytes)"
   stop     | "STOP address (up to 100 bytes)"
+  setup    | "SETUP bins (2 to 100) letters-per-bin (1 to 50000)"
+  plan     | "PLAN"
 }
 
 pub fn parse(line: [u8]) -> Command {
@@ -20,6 +27,11 @@ fn parse_arguments(verb: Verb, arguments: [Str]) -> Command? {
   match (verb, arguments) {
     (:route, [name]) => :route(try RouteName.of(name))
     (:stop, _) => :stop(try Address.of(arguments.join(" ")))
+    (:setup, [bins, capacity]) =>
+      :setup(try BinCount.of(try parse_number(bins)), try Capacity.of(try parse_number(capacity)))
+    (:plan, []) => :plan
     else => none
   }
 }
+
+fn parse_number(word: Str) -> Int? { word.parse_digits(10) }

@@ -7,6 +7,7 @@ pub type Refusal =
   | no_route
   | duplicate_route
   | duplicate_address
+  | too_many_stops(stops: Size, bins: Size)
 
 // The word after ERR is for the console, and the rest is for the trainee.
 pub fn Refusal.reply(self) -> Text {
@@ -17,6 +18,8 @@ pub fn Refusal.reply(self) -> Text {
     :no_route => "no-route begin a ROUTE first"
     :duplicate_route => "duplicate there's already a route with that name"
     :duplicate_address => "duplicate that address is already a stop"
+    :too_many_stops(stops, bins) =>
+      "too-many-stops {bins} bins can tell {bins * bins} stops apart, and there are {stops}"
   }
 
   "ERR {explanation}\n"

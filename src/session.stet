@@ -1,8 +1,10 @@
 // One trainee's exercise. It carries out each command and words the reply, and never waits.
+import ./plan { BinCount, Capacity, Plan }
 import ./protocol
+import ./reports
 import ./routes { Routes }
 
-pub type Session { routes: Routes = Routes.new() }
+pub type Session { routes: Routes = Routes.new(), bins: BinCount = 4, capacity: Capacity = 10 }
 
 pub fn Session.new() -> Session { Session {} }
 
@@ -17,5 +19,13 @@ pub fn Session.respond(edit self, line: [u8]) -> Text {
       @routes.add_stop(address)
       "OK {@routes.describe(@routes.stops.size - 1)}\n"
     }
+    :setup(bins, capacity) => {
+      @bins = bins
+      @capacity = capacity
+      "OK bins {bins} capacity {capacity}\n"
+    }
+    :plan => reports.assignments(@routes, @plan())
   }
 }
+
+fn Session.plan(self) -> Plan { Plan(@bins, @routes.stops.size) }

@@ -27,3 +27,43 @@ test "a malformed command is answered with its usage" {
   address = each<Text>("", "x".repeat(101), "1 Elm\u{1b}[2J")
   expect session.ask("STOP {address}") == "ERR usage STOP address (up to 100 bytes)"
 }
+
+// Sends commands that have to be accepted.
+fn Session.tell(edit self, lines: [Str]) {
+  for line in lines { _ = @respond(line) }
+}
+
+// One route, whose stops are 1 Elm St, 2 Elm St and so on.
+fn session_with_stops(count: Size) -> Session {
+  var session = Session.new()
+  session.tell(["ROUTE elm"])
+  for number in 1..=count { session.tell(["STOP {number} Elm St"]) }
+  session
+}
+
+test "a plan gives each stop a bin for each pass" {
+  var session = session_with_stops(3)
+  expect session.ask("SETUP 2 5") == "OK bins 2 capacity 5"
+  expect session.ask("PLAN") == """
+    first-bin 1 second-bin 1 stop 1 route elm address 1 Elm St
+    first-bin 2 second-bin 1 stop 2 route elm address 2 Elm St
+    first-bin 1 second-bin 2 stop 3 route elm address 3 Elm St
+    OK stops 3 of 4
+    """
+}
+
+test "the stops of all the routes count against the bins, and more bins mend that" {
+  var session = session_with_stops(16)
+  expect session.ask("PLAN").ends_with("OK stops 16 of 16")
+  session.tell(["ROUTE oak", "STOP 1 Oak St"])
+  expect session.ask("PLAN")
+    == "ERR too-many-stops 4 bins can tell 16 stops apart, and there are 17"
+  session.tell(["SETUP 5 10"])
+  expect session.ask("PLAN").ends_with("OK stops 17 of 25")
+}
+
+test "a setup has to be in range" {
+  var session = Session.new()
+  numbers = each("1 5", "101 5", "4 0", "4 50001", "-4 5", "4", "4 99999999999999999999")
+  expect session.ask("SETUP {numbers}").starts_with("ERR usage SETUP")
+}
