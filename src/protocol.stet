@@ -8,12 +8,16 @@ pub type Command =
   | stop(Address)
   | setup(bins: BinCount, capacity: Capacity)
   | plan
+  | letter(Address)
+  | mail(count: Size, seed: Int)
 
 table Verb | usage: Str {
   route    | "ROUTE name (one word, up to 32 bytes)"
   stop     | "STOP address (up to 100 bytes)"
   setup    | "SETUP bins (2 to 100) letters-per-bin (1 to 50000)"
   plan     | "PLAN"
+  letter   | "LETTER address"
+  mail     | "MAIL count seed"
 }
 
 pub fn parse(line: [u8]) -> Command {
@@ -30,6 +34,8 @@ fn parse_arguments(verb: Verb, arguments: [Str]) -> Command? {
     (:setup, [bins, capacity]) =>
       :setup(try BinCount.of(try parse_number(bins)), try Capacity.of(try parse_number(capacity)))
     (:plan, []) => :plan
+    (:letter, _) => :letter(try Address.of(arguments.join(" ")))
+    (:mail, [count, seed]) => :mail(try Size.of(try parse_number(count)), try parse_number(seed))
     else => none
   }
 }

@@ -8,6 +8,8 @@ pub type Refusal =
   | duplicate_route
   | duplicate_address
   | too_many_stops(stops: Size, bins: Size)
+  | no_stops
+  | unknown_address
 
 // The word after ERR is for the console, and the rest is for the trainee.
 pub fn Refusal.reply(self) -> Text {
@@ -20,6 +22,8 @@ pub fn Refusal.reply(self) -> Text {
     :duplicate_address => "duplicate that address is already a stop"
     :too_many_stops(stops, bins) =>
       "too-many-stops {bins} bins can tell {bins * bins} stops apart, and there are {stops}"
+    :no_stops => "no-stops add a STOP first"
+    :unknown_address => "unknown-address that address isn't a stop on any route"
   }
 
   "ERR {explanation}\n"

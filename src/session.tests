@@ -67,3 +67,21 @@ test "a setup has to be in range" {
   numbers = each("1 5", "101 5", "4 0", "4 50001", "-4 5", "4", "4 99999999999999999999")
   expect session.ask("SETUP {numbers}").starts_with("ERR usage SETUP")
 }
+
+test "a letter has to be for a stop" {
+  var empty = Session.new()
+  expect empty.ask("MAIL 3 1") == "ERR no-stops add a STOP first"
+  var session = session_with_stops(3)
+  expect session.ask("LETTER 2 elm  st") == "OK letter 1 stop 2 route elm address 2 Elm St"
+  expect session.ask("LETTER 4 Elm St").starts_with("ERR unknown-address")
+  expect session.ask("MAIL 5 1") == "OK letters 6"
+}
+
+test "mail that would go over the quota is refused whole" {
+  var session = session_with_stops(3)
+  refusal = "ERR quota an exercise can have at most 50000 letters"
+  expect session.ask("MAIL 49999 1") == "OK letters 49999"
+  expect session.ask("MAIL 2 1") == refusal
+  expect session.ask("LETTER 1 Elm St").starts_with("OK letter 50000 ")
+  expect session.ask("LETTER 1 Elm St") == refusal
+}

@@ -1,0 +1,11 @@
+fn made_up(count: Size, stops: Size, seed: Int) -> List<Letter> {
+  var mail = Mail.new()
+  mail.make_up(count, stops, seed)
+  mail.letters
+}
+
+test "made-up mail follows its seed, and goes to every stop and no others" {
+  expect made_up(200, 5, 7) == made_up(200, 5, 7)
+  expect made_up(200, 5, 7) != made_up(200, 5, 8)
+  expect Set.of(made_up(200, 5, 7).map(letter => letter.stop)) == Set.of<Size>([0, 1, 2, 3, 4])
+}
