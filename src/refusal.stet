@@ -10,6 +10,10 @@ pub type Refusal =
   | too_many_stops(stops: Size, bins: Size)
   | no_stops
   | unknown_address
+  | no_such_bin
+  | empty_bin
+  | first_pass_unfinished
+  | no_such_tray(Int)
 
 // The word after ERR is for the console, and the rest is for the trainee.
 pub fn Refusal.reply(self) -> Text {
@@ -24,6 +28,10 @@ pub fn Refusal.reply(self) -> Text {
       "too-many-stops {bins} bins can tell {bins * bins} stops apart, and there are {stops}"
     :no_stops => "no-stops add a STOP first"
     :unknown_address => "unknown-address that address isn't a stop on any route"
+    :no_such_bin => "no-such-bin the machine doesn't have that many bins"
+    :empty_bin => "empty-bin there's nothing to sweep"
+    :first_pass_unfinished => "first-pass run all the mail and sweep every bin first"
+    :no_such_tray(number) => "no-such-tray tray {number} isn't on the rack"
   }
 
   "ERR {explanation}\n"

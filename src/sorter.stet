@@ -1,0 +1,95 @@
+// The machine, as it takes one batch of letters through both passes.
+import ./mail { Letter }
+import ./plan { Capacity, Pass, Plan }
+import ./refusal { Refusal }
+
+// A bin's contents from the first pass. Trays are numbered from 1, as they're swept.
+pub data Tray { number: Size, bin: Size, letters: List<Letter> }
+
+// Why the feeder stopped.
+pub type Halt = out_of_mail | bin_full(Size)
+
+pub type Sorter {
+  pub readonly plan: Plan,
+  pub readonly capacity: Capacity,
+  pub readonly pass: Pass = :first,
+  pub readonly feeder: Deque<Letter>,
+  pub readonly bins: List<List<Letter>>,
+  pub readonly rack: List<Tray> = [],        // The trays that are waiting to be fed back.
+  pub readonly shelves: List<List<Letter>>,  // What each bin has yielded in the second pass.
+}
+
+pub fn Sorter.new(plan: Plan, capacity: Capacity, letters: [Letter]) -> Sorter {
+  require every letter in letters { letter.stop < plan.stops }
+
+  Sorter {
+    plan,
+    capacity,
+    feeder: Deque.of(copy letters),
+    bins: List.filled(plan.bins, List<Letter>()),
+    shelves: List.filled(plan.bins, List<Letter>()),
+  }
+}
+
+// Runs the feeder until something stops it.
+pub fn Sorter.start(edit self) -> Halt {
+  loop {
+    if @feed_letter() is some(halt) { return halt }
+  }
+}
+
+fn Sorter.feed_letter(edit self) -> Halt? {
+  letter = @feeder.first() else return :out_of_mail
+  bin = @plan.bin(@pass, letter.stop)
+  if @is_full(bin) { return :bin_full(bin) }
+  @bins[bin].push(letter)
+  @feeder.pop_front()
+  none
+}
+
+pub fn Sorter.is_full(self, bin: Size) -> Bool { @bins[bin].size >= @capacity }
+
+// Empties a bin. In the first pass that makes a tray, whose number is returned.
+pub fn Sorter.sweep(edit self, bin: Size) -> Size? {
+  if bin >= @bins.size { fail Refusal.no_such_bin }
+  if @bins[bin].is_empty() { fail Refusal.empty_bin }
+
+  letters = @bins[bin].take()
+  match @pass {
+    :first => {
+      number = @rack.size + 1  // No tray leaves the rack in this pass.
+      @rack.push(Tray { number, bin, letters })
+      number
+    }
+    :second => {
+      @shelves[bin].append(letters)
+      none
+    }
+  }
+}
+
+// Begins the second pass if the first is over, and returns whether it did.
+pub fn Sorter.try_second_pass(edit self) -> Bool {
+  if @pass is :second or not @is_clear() { return false }
+  @pass = :second
+  true
+}
+
+// Returns where a tray is on the rack, if it may be fed now.
+pub fn Sorter.find_tray(self, number: Int) -> Size {
+  if @pass is :first { fail Refusal.first_pass_unfinished }
+  @rack.find_where(tray => tray.number == number) else fail Refusal.no_such_tray(number)
+}
+
+// Puts a tray's letters on the feeder, behind any that are there already.
+pub fn Sorter.feed_tray(edit self, number: Int) {
+  tray = @rack.remove(@find_tray(number))
+  for letter in tray.letters { @feeder.push_back(letter) }
+}
+
+fn Sorter.is_clear(self) -> Bool { @feeder.is_empty() and @bins.all(bin => bin.is_empty()) }
+
+pub fn Sorter.is_finished(self) -> Bool { @pass is :second and @rack.is_empty() and @is_clear() }
+
+// The second pass's letters, from the first bin to the last.
+pub fn Sorter.output(self) -> List<Letter> { @shelves.flat_map(shelf => shelf) }
