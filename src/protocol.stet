@@ -3,13 +3,23 @@ import ./plan { BinCount, Capacity }
 import ./refusal { Refusal }
 import ./routes { Address, RouteName }
 
-pub type Command =
+pub type Command = load(Load) | operate(Operation) | ask(Question) | reset
+
+// These are only allowed before the feeder is first started.
+pub type Load =
   | route(RouteName)
   | stop(Address)
   | setup(bins: BinCount, capacity: Capacity)
-  | plan
   | letter(Address)
   | mail(count: Size, seed: Int)
+
+pub type Operation =
+  | start
+  | sweep(bin: Size)  // The bin is counted from 0.
+  | sweep_all
+  | feed(trays: List<Int>)
+
+pub type Question = plan | result
 
 table Verb | usage: Str {
   route    | "ROUTE name (one word, up to 32 bytes)"
@@ -18,6 +28,11 @@ table Verb | usage: Str {
   plan     | "PLAN"
   letter   | "LETTER address"
   mail     | "MAIL count seed"
+  start    | "START"
+  sweep    | "SWEEP [bin]"
+  feed     | "FEED tray [tray ...]"
+  result   | "RESULT"
+  reset    | "RESET"
 }
 
 pub fn parse(line: [u8]) -> Command {
@@ -29,15 +44,29 @@ pub fn parse(line: [u8]) -> Command {
 
 fn parse_arguments(verb: Verb, arguments: [Str]) -> Command? {
   match (verb, arguments) {
-    (:route, [name]) => :route(try RouteName.of(name))
-    (:stop, _) => :stop(try Address.of(arguments.join(" ")))
-    (:setup, [bins, capacity]) =>
+    (:route, [name]) => :load(:route(try RouteName.of(name)))
+    (:stop, _) => :load(:stop(try Address.of(arguments.join(" "))))
+    (:setup, [bins, capacity]) => :load(
       :setup(try BinCount.of(try parse_number(bins)), try Capacity.of(try parse_number(capacity)))
-    (:plan, []) => :plan
-    (:letter, _) => :letter(try Address.of(arguments.join(" ")))
-    (:mail, [count, seed]) => :mail(try Size.of(try parse_number(count)), try parse_number(seed))
+    )
+    (:letter, _) => :load(:letter(try Address.of(arguments.join(" "))))
+    (:mail, [count, seed]) =>
+      :load(:mail(try Size.of(try parse_number(count)), try parse_number(seed)))
+    (:start, []) => :operate(:start)
+    (:sweep, []) => :operate(:sweep_all)
+    (:sweep, [bin]) => :operate(:sweep(try Size.of((try parse_number(bin)) - 1)))
+    (:feed, [_, ..]) => :operate(:feed(try parse_trays(arguments)))
+    (:plan, []) => :ask(:plan)
+    (:result, []) => :ask(:result)
+    (:reset, []) => :reset
     else => none
   }
 }
 
 fn parse_number(word: Str) -> Int? { word.parse_digits(10) }
+
+fn parse_trays(words: [Str]) -> List<Int>? {
+  var trays = List<Int>()
+  for word in words { trays.push(try parse_number(word)) }
+  trays
+}

@@ -14,6 +14,12 @@ pub type Refusal =
   | empty_bin
   | first_pass_unfinished
   | no_such_tray(Int)
+  | tray_named_twice(Int)
+  | no_mail
+  | not_started
+  | already_started
+  | unfinished
+  | finished
 
 // The word after ERR is for the console, and the rest is for the trainee.
 pub fn Refusal.reply(self) -> Text {
@@ -32,6 +38,12 @@ pub fn Refusal.reply(self) -> Text {
     :empty_bin => "empty-bin there's nothing to sweep"
     :first_pass_unfinished => "first-pass run all the mail and sweep every bin first"
     :no_such_tray(number) => "no-such-tray tray {number} isn't on the rack"
+    :tray_named_twice(number) => "duplicate tray {number} can only be fed once"
+    :no_mail => "no-mail load some letters first"
+    :not_started => "not-started START the feeder first"
+    :already_started => "started sorting has begun, and RESET begins a new exercise"
+    :unfinished => "unfinished both passes have to be run and swept first"
+    :finished => "finished both passes are over"
   }
 
   "ERR {explanation}\n"

@@ -1,6 +1,8 @@
 // Words the replies that have several lines. The trainee counts bins and stops from 1.
 import ./plan { Plan }
+import ./refusal { Refusal }
 import ./routes { Routes }
+import ./sorter { Sorter, Tray }
 
 pub fn assignments(routes: Routes, plan: Plan) -> Text {
   var reply = ""
@@ -10,4 +12,21 @@ pub fn assignments(routes: Routes, plan: Plan) -> Text {
   }
 
   reply + "OK stops {plan.stops} of {plan.bins * plan.bins}\n"
+}
+
+pub fn tray_line(tray: Tray) -> Text {
+  "tray {tray.number} bin {tray.bin + 1} letters {tray.letters.size}\n"
+}
+
+// The finished mail, in the order that it came out.
+pub fn result(routes: Routes, sorter: Sorter) -> Text {
+  if not sorter.is_finished() { fail Refusal.unfinished }
+
+  var reply = ""
+  letters = sorter.output()
+  for letter in letters {
+    reply.add("letter {letter.id} {routes.describe(letter.stop)}\n")
+  }
+
+  reply + "OK letters {letters.size}\n"
 }

@@ -1,16 +1,19 @@
 // One trainee's exercise. It carries out each command and words the reply, and never waits.
 import ./mail { Mail }
-import ./refusal { Refusal }
+import ./operations
 import ./plan { BinCount, Capacity, Plan }
-import ./protocol
+import ./protocol { Load, Operation, Question }
+import ./refusal { Refusal }
 import ./reports
 import ./routes { Routes }
+import ./sorter { Sorter }
 
 pub type Session {
   routes: Routes = Routes.new(),
   mail: Mail = Mail.new(),
   bins: BinCount = 4,
   capacity: Capacity = 10,
+  sorter: Sorter? = none,  // The first START makes this, and ends the loading.
 }
 
 pub fn Session.new() -> Session { Session {} }
@@ -18,6 +21,20 @@ pub fn Session.new() -> Session { Session {} }
 // Returns the whole reply, whose last line begins with OK, or fails with a Refusal.
 pub fn Session.respond(edit self, line: [u8]) -> Text {
   match protocol.parse(line) {
+    :load(load) => @load(load)
+    :operate(operation) => @operate(operation)
+    :ask(question) => @answer(question)
+    :reset => {
+      self = Session.new()
+      "OK reset\n"
+    }
+  }
+}
+
+fn Session.load(edit self, load: Load) -> Text {
+  if @sorter is not none { fail Refusal.already_started }
+
+  match load {
     :route(name) => {
       @routes.begin_route(name)
       "OK route {name}\n"
@@ -31,7 +48,6 @@ pub fn Session.respond(edit self, line: [u8]) -> Text {
       @capacity = capacity
       "OK bins {bins} capacity {capacity}\n"
     }
-    :plan => reports.assignments(@routes, @plan())
     :letter(address) => {
       stop = @routes.find_stop(address) else fail Refusal.unknown_address
       @mail.add(stop)
@@ -41,6 +57,24 @@ pub fn Session.respond(edit self, line: [u8]) -> Text {
       @mail.make_up(count, @routes.stops.size, seed)
       "OK letters {@mail.letters.size}\n"
     }
+  }
+}
+
+fn Session.operate(edit self, operation: Operation) -> Text {
+  if @sorter is none and operation is :start {
+    plan = @plan()
+    if @mail.letters.is_empty() { fail Refusal.no_mail }
+    @sorter = Sorter(plan, @capacity, @mail.letters)
+  }
+
+  edit sorter = @sorter else fail Refusal.not_started
+  operations.run(edit sorter, operation)
+}
+
+fn Session.answer(self, question: Question) -> Text {
+  match question {
+    :plan => reports.assignments(@routes, @plan())
+    :result => reports.result(@routes, @sorter else fail Refusal.not_started)
   }
 }
 

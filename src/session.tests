@@ -85,3 +85,106 @@ test "mail that would go over the quota is refused whole" {
   expect session.ask("LETTER 1 Elm St").starts_with("OK letter 50000 ")
   expect session.ask("LETTER 1 Elm St") == refusal
 }
+
+// A line that begins with "> " is a command, and the lines up to the next one are its reply.
+fn Session.play(edit self, transcript: Str) {
+  for exchange in "\n{transcript}".split_text("\n> ").list()[1..] {
+    (command, reply) = exchange.cut('\n')
+    expect @ask(command) == (reply else "")
+  }
+}
+
+// Two bins of this capacity, four stops, and a letter for each of these house numbers.
+fn session_with_mail(capacity: Int, numbers: [Int]) -> Session {
+  var session = session_with_stops(4)
+  session.tell(["SETUP 2 {capacity}"])
+  for number in numbers { session.tell(["LETTER {number} Elm St"]) }
+  session
+}
+
+test "two passes, with a bin that fills in the first" {
+  var session = session_with_mail(2, [4, 2, 3, 4, 1])
+  session.play("""
+    > START
+    full bin 2
+    OK bin-full bin 2 feeder 2
+    > SWEEP 2
+    tray 1 bin 2 letters 2
+    OK swept 1
+    > START
+    full bin 1
+    OK feeder-empty
+    > SWEEP
+    tray 2 bin 1 letters 2
+    tray 3 bin 2 letters 1
+    second-pass trays 3
+    OK swept 2
+    > FEED 2 1 3
+    OK feeder 5
+    > START
+    full bin 1
+    full bin 2
+    OK bin-full bin 2 feeder 1
+    > SWEEP
+    shelf bin 1 letters 2
+    shelf bin 2 letters 2
+    OK swept 2
+    > START
+    OK feeder-empty
+    > RESULT
+    ERR unfinished both passes have to be run and swept first
+    > SWEEP 2
+    shelf bin 2 letters 3
+    finished letters 5
+    OK swept 1
+    > RESULT
+    letter 5 stop 1 route elm address 1 Elm St
+    letter 2 stop 2 route elm address 2 Elm St
+    letter 3 stop 3 route elm address 3 Elm St
+    letter 1 stop 4 route elm address 4 Elm St
+    letter 4 stop 4 route elm address 4 Elm St
+    OK letters 5
+    > START
+    ERR finished both passes are over
+    """)
+}
+
+test "the feeder won't start on a plan that has too many stops" {
+  var session = session_with_mail(9, [1])
+  session.tell(["STOP 5 Elm St"])
+  session.play("""
+    > START
+    ERR too-many-stops 2 bins can tell 4 stops apart, and there are 5
+    > SWEEP
+    ERR not-started START the feeder first
+    > SETUP 3 9
+    OK bins 3 capacity 9
+    > START
+    OK feeder-empty
+    """)
+}
+
+test "nothing can be loaded once sorting has begun, until a reset" {
+  var session = session_with_mail(9, [1])
+  session.tell(["START"])
+  line = each("ROUTE oak", "STOP 5 Elm St", "SETUP 3 3", "LETTER 1 Elm St", "MAIL 1 1")
+  expect session.ask(line).starts_with("ERR started ")
+  expect session.ask("RESET") == "OK reset"
+  expect session.ask("START") == "ERR no-mail load some letters first"
+}
+
+test "a sweep needs a bin with letters in it" {
+  var session = session_with_mail(9, [1])
+  session.tell(["START"])
+  expect session.ask("SWEEP 0") == "ERR usage SWEEP [bin]"
+  expect session.ask("SWEEP 2").starts_with("ERR empty-bin ")
+  expect session.ask("SWEEP 3").starts_with("ERR no-such-bin ")
+}
+
+test "a FEED that names a wrong tray feeds none" {
+  var session = session_with_mail(9, [1, 2])
+  session.tell(["START", "SWEEP"])
+  expect session.ask("FEED 1 3") == "ERR no-such-tray tray 3 isn't on the rack"
+  expect session.ask("FEED 1 2 1") == "ERR duplicate tray 1 can only be fed once"
+  expect session.ask("FEED 1 2") == "OK feeder 2"
+}

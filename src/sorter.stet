@@ -9,6 +9,9 @@ pub data Tray { number: Size, bin: Size, letters: List<Letter> }
 // Why the feeder stopped.
 pub type Halt = out_of_mail | bin_full(Size)
 
+// A new tray goes at the end of the rack.
+pub type SweptTo = tray | shelf
+
 pub type Sorter {
   pub readonly plan: Plan,
   pub readonly capacity: Capacity,
@@ -49,8 +52,11 @@ fn Sorter.feed_letter(edit self) -> Halt? {
 
 pub fn Sorter.is_full(self, bin: Size) -> Bool { @bins[bin].size >= @capacity }
 
-// Empties a bin. In the first pass that makes a tray, whose number is returned.
-pub fn Sorter.sweep(edit self, bin: Size) -> Size? {
+pub fn Sorter.bins_with_mail(self) -> List<Size> {
+  List.filled_by<Size>(@bins.size, bin => bin).filter(bin => not @bins[bin].is_empty())
+}
+
+pub fn Sorter.sweep(edit self, bin: Size) -> SweptTo {
   if bin >= @bins.size { fail Refusal.no_such_bin }
   if @bins[bin].is_empty() { fail Refusal.empty_bin }
 
@@ -59,11 +65,11 @@ pub fn Sorter.sweep(edit self, bin: Size) -> Size? {
     :first => {
       number = @rack.size + 1  // No tray leaves the rack in this pass.
       @rack.push(Tray { number, bin, letters })
-      number
+      :tray
     }
     :second => {
       @shelves[bin].append(letters)
-      none
+      :shelf
     }
   }
 }

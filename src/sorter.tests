@@ -36,7 +36,7 @@ test "a letter for a full bin waits on the feeder" {
   expect sorter.start() == :bin_full(0)
   expect sorter.start() == :bin_full(0)
   expect sorter.feeder.map(letter => letter.id) == [4, 5]
-  expect sorter.sweep(0) == 1
+  expect sorter.sweep(0) == :tray
   expect sorter.start() == :out_of_mail
 }
 
