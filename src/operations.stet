@@ -9,11 +9,20 @@ pub fn run(edit sorter: Sorter, operation: Operation) -> Text {
   if sorter.is_finished() { fail Refusal.finished }
 
   var events = ""
+  earlier_rejects = sorter.rejects.size
   outcome = match operation {
     :start => start(edit sorter, edit events)
     :sweep(bin) => sweep(edit sorter, [bin], edit events)
     :sweep_all => sweep(edit sorter, sorter.bins_with_mail(), edit events)
     :feed(trays) => feed(edit sorter, trays)
+    :clear => {
+      sorter.clear_jam()
+      "cleared"
+    }
+  }
+
+  for reject in sorter.rejects[earlier_rejects..] {
+    events.add("rejected letter {reject.letter.id} {reject.mishap.name}\n")
   }
 
   if sorter.try_second_pass() { events.add("second-pass trays {sorter.rack.size}\n") }
@@ -30,6 +39,7 @@ fn start(edit sorter: Sorter, edit events: Text) -> Text {
   match halt {
     :out_of_mail => "feeder-empty"
     :bin_full(bin) => "bin-full bin {bin + 1} feeder {sorter.feeder.size}"
+    :jam(letter) => "jam letter {letter.id} feeder {sorter.feeder.size}"
   }
 }
 

@@ -1,4 +1,5 @@
 // Parses a line into a command. README.md lists the commands.
+import ./mail { Flaw, Percent }
 import ./plan { BinCount, Capacity }
 import ./refusal { Refusal }
 import ./routes { Address, RouteName }
@@ -11,13 +12,15 @@ pub type Load =
   | stop(Address)
   | setup(bins: BinCount, capacity: Capacity)
   | letter(Address)
-  | mail(count: Size, seed: Int)
+  | mail(count: Size, seed: Int, flawed: Percent)
+  | flaw(id: Int, flaw: Flaw)
 
 pub type Operation =
   | start
   | sweep(bin: Size)  // The bin is counted from 0.
   | sweep_all
   | feed(trays: List<Int>)
+  | clear
 
 pub type Question = plan | result
 
@@ -27,10 +30,12 @@ table Verb | usage: Str {
   setup    | "SETUP bins (2 to 100) letters-per-bin (1 to 50000)"
   plan     | "PLAN"
   letter   | "LETTER address"
-  mail     | "MAIL count seed"
+  mail     | "MAIL count seed [percent-flawed]"
+  flaw     | "FLAW letter unreadable|double1|double2|jam1|jam2"
   start    | "START"
   sweep    | "SWEEP [bin]"
   feed     | "FEED tray [tray ...]"
+  clear    | "CLEAR"
   result   | "RESULT"
   reset    | "RESET"
 }
@@ -50,12 +55,15 @@ fn parse_arguments(verb: Verb, arguments: [Str]) -> Command? {
       :setup(try BinCount.of(try parse_number(bins)), try Capacity.of(try parse_number(capacity)))
     )
     (:letter, _) => :load(:letter(try Address.of(arguments.join(" "))))
-    (:mail, [count, seed]) =>
-      :load(:mail(try Size.of(try parse_number(count)), try parse_number(seed)))
+    (:mail, [count, seed]) => :load(try parse_mail(count, seed, "0"))
+    (:mail, [count, seed, flawed]) => :load(try parse_mail(count, seed, flawed))
+    (:flaw, [id, flaw]) =>
+      :load(:flaw(try parse_number(id), try Flaw.from_name(flaw.lower_ascii())))
     (:start, []) => :operate(:start)
     (:sweep, []) => :operate(:sweep_all)
     (:sweep, [bin]) => :operate(:sweep(try Size.of((try parse_number(bin)) - 1)))
     (:feed, [_, ..]) => :operate(:feed(try parse_trays(arguments)))
+    (:clear, []) => :operate(:clear)
     (:plan, []) => :ask(:plan)
     (:result, []) => :ask(:result)
     (:reset, []) => :reset
@@ -64,6 +72,14 @@ fn parse_arguments(verb: Verb, arguments: [Str]) -> Command? {
 }
 
 fn parse_number(word: Str) -> Int? { word.parse_digits(10) }
+
+fn parse_mail(count: Str, seed: Str, flawed: Str) -> Load? {
+  :mail(
+    try Size.of(try parse_number(count)),
+    try parse_number(seed),
+    try Percent.of(try parse_number(flawed)),
+  )
+}
 
 fn parse_trays(words: [Str]) -> List<Int>? {
   var trays = List<Int>()

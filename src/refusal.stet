@@ -15,6 +15,8 @@ pub type Refusal =
   | first_pass_unfinished
   | no_such_tray(Int)
   | tray_named_twice(Int)
+  | no_such_letter(Int)
+  | no_jam
   | no_mail
   | not_started
   | already_started
@@ -36,9 +38,11 @@ pub fn Refusal.reply(self) -> Text {
     :unknown_address => "unknown-address that address isn't a stop on any route"
     :no_such_bin => "no-such-bin the machine doesn't have that many bins"
     :empty_bin => "empty-bin there's nothing to sweep"
-    :first_pass_unfinished => "first-pass run all the mail and sweep every bin first"
+    :first_pass_unfinished => "first-pass run all the mail, clear any jam and sweep every bin first"
     :no_such_tray(number) => "no-such-tray tray {number} isn't on the rack"
     :tray_named_twice(number) => "duplicate tray {number} can only be fed once"
+    :no_such_letter(id) => "no-such-letter letter {id} hasn't been loaded"
+    :no_jam => "no-jam there's nothing to clear"
     :no_mail => "no-mail load some letters first"
     :not_started => "not-started START the feeder first"
     :already_started => "started sorting has begun, and RESET begins a new exercise"

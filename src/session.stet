@@ -53,9 +53,13 @@ fn Session.load(edit self, load: Load) -> Text {
       @mail.add(stop)
       "OK letter {@mail.letters.size} {@routes.describe(stop)}\n"
     }
-    :mail(count, seed) => {
-      @mail.make_up(count, @routes.stops.size, seed)
+    :mail(count, seed, flawed) => {
+      @mail.make_up(count, @routes.stops.size, seed, flawed)
       "OK letters {@mail.letters.size}\n"
+    }
+    :flaw(id, flaw) => {
+      @mail.set_flaw(id, flaw)
+      "OK letter {id} flaw {flaw.name}\n"
     }
   }
 }
@@ -64,7 +68,7 @@ fn Session.operate(edit self, operation: Operation) -> Text {
   if @sorter is none and operation is :start {
     plan = @plan()
     if @mail.letters.is_empty() { fail Refusal.no_mail }
-    @sorter = Sorter(plan, @capacity, @mail.letters)
+    @sorter = Sorter(plan, @capacity, @mail.letters, @mail.flaws)
   }
 
   edit sorter = @sorter else fail Refusal.not_started

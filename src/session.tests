@@ -188,3 +188,67 @@ test "a FEED that names a wrong tray feeds none" {
   expect session.ask("FEED 1 2 1") == "ERR duplicate tray 1 can only be fed once"
   expect session.ask("FEED 1 2") == "OK feeder 2"
 }
+
+test "an unreadable letter is diverted, and so are both letters of a double" {
+  var session = session_with_mail(9, [1, 2, 3, 4, 1])
+  session.tell(["FLAW 1 unreadable", "FLAW 2 double1", "FLAW 3 jam1", "FLAW 5 double2"])
+  session.play("""
+    > START
+    rejected letter 1 unreadable
+    rejected letter 2 doubled
+    rejected letter 3 doubled
+    OK feeder-empty
+    > SWEEP
+    tray 1 bin 1 letters 1
+    tray 2 bin 2 letters 1
+    second-pass trays 2
+    OK swept 2
+    > FEED 1 2
+    OK feeder 2
+    > START
+    rejected letter 5 doubled
+    rejected letter 4 doubled
+    finished letters 0
+    OK feeder-empty
+    """)
+}
+
+test "a letter can't be doubled if there's none behind it" {
+  var session = session_with_mail(9, [1])
+  expect session.ask("FLAW 1 double1") == "OK letter 1 flaw double1"
+  expect session.ask("START") == "OK feeder-empty"
+}
+
+test "a jam holds up the feeder and the end of the pass until it's cleared" {
+  var session = session_with_mail(9, [1, 2, 3])
+  session.tell(["FLAW 2 jam1", "FLAW 3 jam2"])
+  session.play("""
+    > START
+    OK jam letter 2 feeder 1
+    > START
+    OK jam letter 2 feeder 1
+    > CLEAR
+    rejected letter 2 jammed
+    OK cleared
+    > CLEAR
+    ERR no-jam there's nothing to clear
+    """)
+  session.tell(["START", "SWEEP", "FEED 1"])
+  session.play("""
+    > START
+    OK jam letter 3 feeder 0
+    > SWEEP
+    shelf bin 1 letters 1
+    OK swept 1
+    > CLEAR
+    rejected letter 3 jammed
+    finished letters 1
+    OK cleared
+    """)
+}
+
+test "a flaw needs a letter and a kind" {
+  var session = session_with_mail(9, [1])
+  expect session.ask(each("FLAW 0 jam1", "FLAW 2 jam1")).starts_with("ERR no-such-letter ")
+  expect session.ask(each("FLAW 1 wet", "MAIL 1 1 101")).starts_with("ERR usage ")
+}

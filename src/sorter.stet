@@ -1,13 +1,16 @@
 // The machine, as it takes one batch of letters through both passes.
-import ./mail { Letter }
+import ./mail { Flaw, Letter, Mishap }
 import ./plan { Capacity, Pass, Plan }
 import ./refusal { Refusal }
 
 // A bin's contents from the first pass. Trays are numbered from 1, as they're swept.
 pub data Tray { number: Size, bin: Size, letters: List<Letter> }
 
+// A letter that has left the machine, to be sorted by hand.
+pub data Reject { letter: Letter, mishap: Mishap }
+
 // Why the feeder stopped.
-pub type Halt = out_of_mail | bin_full(Size)
+pub type Halt = out_of_mail | bin_full(Size) | jam(Letter)
 
 // A new tray goes at the end of the rack.
 pub type SweptTo = tray | shelf
@@ -15,19 +18,28 @@ pub type SweptTo = tray | shelf
 pub type Sorter {
   pub readonly plan: Plan,
   pub readonly capacity: Capacity,
+  pub readonly flaws: Map<Size, Flaw>,
   pub readonly pass: Pass = :first,
   pub readonly feeder: Deque<Letter>,
+  pub readonly jam: Letter? = none,
+  pub readonly rejects: List<Reject> = [],
   pub readonly bins: List<List<Letter>>,
   pub readonly rack: List<Tray> = [],        // The trays that are waiting to be fed back.
   pub readonly shelves: List<List<Letter>>,  // What each bin has yielded in the second pass.
 }
 
-pub fn Sorter.new(plan: Plan, capacity: Capacity, letters: [Letter]) -> Sorter {
+pub fn Sorter.new(
+  plan: Plan,
+  capacity: Capacity,
+  letters: [Letter],
+  flaws: Map<Size, Flaw>,
+) -> Sorter {
   require every letter in letters { letter.stop < plan.stops }
 
   Sorter {
     plan,
     capacity,
+    flaws,
     feeder: Deque.of(copy letters),
     bins: List.filled(plan.bins, List<Letter>()),
     shelves: List.filled(plan.bins, List<Letter>()),
@@ -42,12 +54,40 @@ pub fn Sorter.start(edit self) -> Halt {
 }
 
 fn Sorter.feed_letter(edit self) -> Halt? {
+  if @jam is some(stuck) { return :jam(stuck) }
   letter = @feeder.first() else return :out_of_mail
-  bin = @plan.bin(@pass, letter.stop)
-  if @is_full(bin) { return :bin_full(bin) }
-  @bins[bin].push(letter)
+
+  match @mishap(letter) {
+    some(:unreadable) => @rejects.push(Reject { letter, mishap: :unreadable })
+    some(:jammed) => @jam = letter
+
+    // It drags the next letter in with it. If there's none, it goes through alone and is sorted.
+    some(:doubled) if @feeder.size > 1 => {
+      @rejects.push(Reject { letter, mishap: :doubled })
+      @rejects.push(Reject { letter: @feeder[1], mishap: :doubled })
+      @feeder.pop_front()
+    }
+    some(:doubled) | none => {
+      bin = @plan.bin(@pass, letter.stop)
+      if @is_full(bin) { return :bin_full(bin) }
+      @bins[bin].push(letter)
+    }
+  }
+
   @feeder.pop_front()
   none
+}
+
+fn Sorter.mishap(self, letter: Letter) -> Mishap? {
+  flaw = try @flaws.get(letter.id)
+  if flaw.pass == @pass { flaw.mishap } else { none }
+}
+
+// The letter is too crumpled to feed again, so it joins the rejects.
+pub fn Sorter.clear_jam(edit self) {
+  letter = @jam else fail Refusal.no_jam
+  @rejects.push(Reject { letter, mishap: :jammed })
+  @jam = none
 }
 
 pub fn Sorter.is_full(self, bin: Size) -> Bool { @bins[bin].size >= @capacity }
@@ -93,7 +133,9 @@ pub fn Sorter.feed_tray(edit self, number: Int) {
   for letter in tray.letters { @feeder.push_back(letter) }
 }
 
-fn Sorter.is_clear(self) -> Bool { @feeder.is_empty() and @bins.all(bin => bin.is_empty()) }
+fn Sorter.is_clear(self) -> Bool {
+  @feeder.is_empty() and @jam is none and @bins.all(bin => bin.is_empty())
+}
 
 pub fn Sorter.is_finished(self) -> Bool { @pass is :second and @rack.is_empty() and @is_clear() }
 

@@ -3,10 +3,8 @@ type SmallCapacity = Int where 1 <= it <= 4
 
 // Three bins, and a letter for each of these stops.
 fn sorter_for(stops: [Stop], capacity: Capacity) -> Sorter {
-  Sorter(Plan(3, 9), capacity, List.filled_by(stops.size, i => Letter {
-    id: i + 1,
-    stop: stops[i],
-  }))
+  letters = List.filled_by(stops.size, i => Letter { id: i + 1, stop: stops[i] })
+  Sorter(Plan(3, 9), capacity, letters, Map())
 }
 
 // Runs the feeder until it's empty, sweeping each bin that stops it, and then the rest.
