@@ -14,7 +14,7 @@ pub fn run(edit sorter: Sorter, operation: Operation) -> Text {
     :start => start(edit sorter, edit events)
     :sweep(bin) => sweep(edit sorter, [bin], edit events)
     :sweep_all => sweep(edit sorter, sorter.bins_with_mail(), edit events)
-    :feed(trays) => feed(edit sorter, trays)
+    :feed(trays) => feed(edit sorter, trays, edit events)
     :clear => {
       sorter.clear_jam()
       "cleared"
@@ -56,13 +56,15 @@ fn sweep(edit sorter: Sorter, bins: [Size], edit events: Text) -> Text {
   "swept {bins.size}"
 }
 
-fn feed(edit sorter: Sorter, trays: [Int]) -> Text {
+fn feed(edit sorter: Sorter, trays: [Int], edit events: Text) -> Text {
   // All the trays are checked first, so that a refusal feeds none of them.
   for at, number in trays {
     _ = sorter.find_tray(number)
     if trays[..at].has(number) { fail Refusal.tray_named_twice(number) }
   }
 
+  earlier = sorter.misplaced.size
   for number in trays { sorter.feed_tray(number) }
+  for misplaced in sorter.misplaced[earlier..] { events.add(reports.misplaced_line(misplaced)) }
   "feeder {sorter.feeder.size}"
 }

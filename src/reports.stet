@@ -2,7 +2,7 @@
 import ./plan { Plan }
 import ./refusal { Refusal }
 import ./routes { Routes }
-import ./sorter { Sorter, Tray }
+import ./sorter { Misplaced, Sorter, Tray }
 
 pub fn assignments(routes: Routes, plan: Plan) -> Text {
   var reply = ""
@@ -16,6 +16,10 @@ pub fn assignments(routes: Routes, plan: Plan) -> Text {
 
 pub fn tray_line(tray: Tray) -> Text {
   "tray {tray.number} bin {tray.bin + 1} letters {tray.letters.size}\n"
+}
+
+pub fn misplaced_line(misplaced: Misplaced) -> Text {
+  "misplaced tray {misplaced.tray} ahead-of {misplaced.due}\n"
 }
 
 // The finished mail, in the order that it came out.

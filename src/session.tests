@@ -252,3 +252,23 @@ test "a flaw needs a letter and a kind" {
   expect session.ask(each("FLAW 0 jam1", "FLAW 2 jam1")).starts_with("ERR no-such-letter ")
   expect session.ask(each("FLAW 1 wet", "MAIL 1 1 101")).starts_with("ERR usage ")
 }
+
+test "a misplaced tray is reported as it's fed, and spoils the order" {
+  var session = session_with_mail(9, [1, 2, 3])
+  session.tell(["START", "SWEEP"])
+  session.play("""
+    > FEED 2
+    misplaced tray 2 ahead-of 1
+    OK feeder 1
+    > FEED 1
+    OK feeder 3
+    """)
+  session.tell(["START", "SWEEP"])
+  session.play("""
+    > RESULT
+    letter 2 stop 2 route elm address 2 Elm St
+    letter 1 stop 1 route elm address 1 Elm St
+    letter 3 stop 3 route elm address 3 Elm St
+    OK letters 3
+    """)
+}

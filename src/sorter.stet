@@ -9,6 +9,9 @@ pub data Tray { number: Size, bin: Size, letters: List<Letter> }
 // A letter that has left the machine, to be sorted by hand.
 pub data Reject { letter: Letter, mishap: Mishap }
 
+// A tray that was fed while one from a lower bin was still due. Both are trays' numbers.
+pub data Misplaced { tray: Size, due: Size }
+
 // Why the feeder stopped.
 pub type Halt = out_of_mail | bin_full(Size) | jam(Letter)
 
@@ -26,6 +29,7 @@ pub type Sorter {
   pub readonly bins: List<List<Letter>>,
   pub readonly rack: List<Tray> = [],        // The trays that are waiting to be fed back.
   pub readonly shelves: List<List<Letter>>,  // What each bin has yielded in the second pass.
+  pub readonly misplaced: List<Misplaced> = [],
 }
 
 pub fn Sorter.new(
@@ -127,9 +131,15 @@ pub fn Sorter.find_tray(self, number: Int) -> Size {
   @rack.find_where(tray => tray.number == number) else fail Refusal.no_such_tray(number)
 }
 
-// Puts a tray's letters on the feeder, behind any that are there already.
+// Puts a tray's letters on the feeder, behind any that are there already. A misplaced tray
+// is noted but still fed. The order of one bin's trays doesn't matter, since any two of their
+// letters that meet in a bin again are for the same stop.
 pub fn Sorter.feed_tray(edit self, number: Int) {
   tray = @rack.remove(@find_tray(number))
+  if @rack.min_by(other => other.bin) is some(due) and due.bin < tray.bin {
+    @misplaced.push(Misplaced { tray: tray.number, due: due.number })
+  }
+
   for letter in tray.letters { @feeder.push_back(letter) }
 }
 

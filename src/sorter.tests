@@ -50,3 +50,27 @@ test "no tray can be fed until the first pass is over" {
   sorter.feed_tray(1)
   expect sorter.feed_tray(1) fails :no_such_tray(1)
 }
+
+test "a tray is misplaced if one from a lower bin is still on the rack" {
+  (order, blamed) = each<(List<Int>, List<(Int, Int)>)>(
+    ([1, 2, 3], []),
+    ([1, 3, 2], [(3, 2)]),
+    ([3, 1, 2], [(3, 1)]),
+    ([2, 3, 1], [(2, 1), (3, 1)]),
+  )
+  var sorter = sorter_for([0, 1, 2], 4)
+  sorter.run_pass()
+  _ = sorter.try_second_pass()
+  for number in order { sorter.feed_tray(number) }
+  expect sorter.misplaced.map(misplaced => (Int(misplaced.tray), Int(misplaced.due))) == blamed
+}
+
+test "one bin's trays can go back in either order" {
+  var sorter = sorter_for([6, 3, 0], 2)
+  sorter.run_pass()
+  _ = sorter.try_second_pass()
+  for number in each([1, 2], [2, 1]) { sorter.feed_tray(number) }
+  sorter.run_pass()
+  expect sorter.misplaced.is_empty()
+  expect sorter.output().map(letter => letter.stop) == [0, 3, 6]
+}
