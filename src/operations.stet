@@ -1,37 +1,47 @@
 // What the trainee does at the machine, and what the machine says about it.
+import ./job { Job }
 import ./protocol { Operation }
 import ./refusal { Refusal }
 import ./reports
-import ./sorter { Sorter }
+import ./sorter { Reject, Sorter }
 
 // Returns the reply: a line for each thing that happened, and then OK.
-pub fn run(edit sorter: Sorter, operation: Operation) -> Text {
-  if sorter.is_finished() { fail Refusal.finished }
+pub fn run(edit job: Job, operation: Operation) -> Text {
+  if job.sorter.is_finished() and operation is not :rerun { fail Refusal.finished }
 
   var events = ""
-  earlier_rejects = sorter.rejects.size
   outcome = match operation {
-    :start => start(edit sorter, edit events)
-    :sweep(bin) => sweep(edit sorter, [bin], edit events)
-    :sweep_all => sweep(edit sorter, sorter.bins_with_mail(), edit events)
-    :feed(trays) => feed(edit sorter, trays, edit events)
+    :start => start(edit job.sorter, edit events)
+    :sweep(bin) => sweep(edit job.sorter, [bin], edit events)
+    :sweep_all => sweep(edit job.sorter, job.sorter.bins_with_mail(), edit events)
+    :feed(trays) => feed(edit job.sorter, trays, edit events)
     :clear => {
-      sorter.clear_jam()
+      job.sorter.clear_jam()
+      events.add(reject_line(job.sorter.rejects[job.sorter.rejects.size - 1]))
       "cleared"
+    }
+    :rerun => {
+      job.rerun()
+      "feeder {job.sorter.feeder.size}"
     }
   }
 
-  for reject in sorter.rejects[earlier_rejects..] {
-    events.add("rejected letter {reject.letter.id} {reject.mishap.name}\n")
+  if job.sorter.try_second_pass() { events.add("second-pass trays {job.sorter.rack.size}\n") }
+  if job.sorter.is_finished() {
+    events.add("finished {reports.verdict(job.finished_mail())}\n")
   }
 
-  if sorter.try_second_pass() { events.add("second-pass trays {sorter.rack.size}\n") }
-  if sorter.is_finished() { events.add("finished letters {sorter.output().size}\n") }
   events + "OK {outcome}\n"
 }
 
+fn reject_line(reject: Reject) -> Text {
+  "rejected letter {reject.letter.id} {reject.mishap.name}\n"
+}
+
 fn start(edit sorter: Sorter, edit events: Text) -> Text {
+  earlier = sorter.rejects.size
   halt = sorter.start()
+  for reject in sorter.rejects[earlier..] { events.add(reject_line(reject)) }
   for bin in 0..sorter.bins.size {
     if sorter.is_full(bin) { events.add("full bin {bin + 1}\n") }
   }

@@ -21,8 +21,9 @@ pub type Operation =
   | sweep_all
   | feed(trays: List<Int>)
   | clear
+  | rerun
 
-pub type Question = plan | result
+pub type Question = plan | result | batch
 
 table Verb | usage: Str {
   route    | "ROUTE name (one word, up to 32 bytes)"
@@ -37,6 +38,8 @@ table Verb | usage: Str {
   feed     | "FEED tray [tray ...]"
   clear    | "CLEAR"
   result   | "RESULT"
+  batch    | "BATCH"
+  rerun    | "RERUN"
   reset    | "RESET"
 }
 
@@ -64,8 +67,10 @@ fn parse_arguments(verb: Verb, arguments: [Str]) -> Command? {
     (:sweep, [bin]) => :operate(:sweep(try Size.of((try parse_number(bin)) - 1)))
     (:feed, [_, ..]) => :operate(:feed(try parse_trays(arguments)))
     (:clear, []) => :operate(:clear)
+    (:rerun, []) => :operate(:rerun)
     (:plan, []) => :ask(:plan)
     (:result, []) => :ask(:result)
+    (:batch, []) => :ask(:batch)
     (:reset, []) => :reset
     else => none
   }

@@ -22,6 +22,7 @@ pub type Refusal =
   | already_started
   | unfinished
   | finished
+  | in_order
 
 // The word after ERR is for the console, and the rest is for the trainee.
 pub fn Refusal.reply(self) -> Text {
@@ -48,6 +49,7 @@ pub fn Refusal.reply(self) -> Text {
     :already_started => "started sorting has begun, and RESET begins a new exercise"
     :unfinished => "unfinished both passes have to be run and swept first"
     :finished => "finished both passes are over"
+    :in_order => "in-order there's nothing to run again"
   }
 
   "ERR {explanation}\n"

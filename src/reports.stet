@@ -1,8 +1,9 @@
 // Words the replies that have several lines. The trainee counts bins and stops from 1.
+import ./batch
+import ./mail { Letter }
 import ./plan { Plan }
-import ./refusal { Refusal }
 import ./routes { Routes }
-import ./sorter { Misplaced, Sorter, Tray }
+import ./sorter { Misplaced, Tray }
 
 pub fn assignments(routes: Routes, plan: Plan) -> Text {
   var reply = ""
@@ -22,15 +23,25 @@ pub fn misplaced_line(misplaced: Misplaced) -> Text {
   "misplaced tray {misplaced.tray} ahead-of {misplaced.due}\n"
 }
 
-// The finished mail, in the order that it came out.
-pub fn result(routes: Routes, sorter: Sorter) -> Text {
-  if not sorter.is_finished() { fail Refusal.unfinished }
+pub fn verdict(mail: [Letter]) -> Text { "letters {mail.size} batch {batch.pull(mail).batch.size}" }
 
+// The finished mail, in the order that it came out.
+pub fn result(routes: Routes, mail: [Letter]) -> Text {
   var reply = ""
-  letters = sorter.output()
-  for letter in letters {
-    reply.add("letter {letter.id} {routes.describe(letter.stop)}\n")
+  for place, letter in mail { reply.add(place_line(routes, place, letter)) }
+  reply + "OK {verdict(mail)}\n"
+}
+
+// The lines of `result` for the letters that have to be run again.
+pub fn batch_to_rerun(routes: Routes, mail: [Letter]) -> Text {
+  var reply = ""
+  for place, kept in batch.pull(mail).kept {
+    if kept is none { reply.add(place_line(routes, place, mail[place])) }
   }
 
-  reply + "OK letters {letters.size}\n"
+  reply + "OK {verdict(mail)}\n"
+}
+
+fn place_line(routes: Routes, place: Size, letter: Letter) -> Text {
+  "place {place + 1} letter {letter.id} {routes.describe(letter.stop)}\n"
 }

@@ -1,5 +1,6 @@
 // One trainee's exercise. It carries out each command and words the reply, and never waits.
-import ./mail { Mail }
+import ./job { Job }
+import ./mail { Letter, Mail }
 import ./operations
 import ./plan { BinCount, Capacity, Plan }
 import ./protocol { Load, Operation, Question }
@@ -13,7 +14,7 @@ pub type Session {
   mail: Mail = Mail.new(),
   bins: BinCount = 4,
   capacity: Capacity = 10,
-  sorter: Sorter? = none,  // The first START makes this, and ends the loading.
+  job: Job? = none,  // The first START makes this, and ends the loading.
 }
 
 pub fn Session.new() -> Session { Session {} }
@@ -32,7 +33,7 @@ pub fn Session.respond(edit self, line: [u8]) -> Text {
 }
 
 fn Session.load(edit self, load: Load) -> Text {
-  if @sorter is not none { fail Refusal.already_started }
+  if @job is not none { fail Refusal.already_started }
 
   match load {
     :route(name) => {
@@ -65,21 +66,26 @@ fn Session.load(edit self, load: Load) -> Text {
 }
 
 fn Session.operate(edit self, operation: Operation) -> Text {
-  if @sorter is none and operation is :start {
+  if @job is none and operation is :start {
     plan = @plan()
     if @mail.letters.is_empty() { fail Refusal.no_mail }
-    @sorter = Sorter(plan, @capacity, @mail.letters, @mail.flaws)
+    @job = Job(Sorter(plan, @capacity, @mail.letters, @mail.flaws))
   }
 
-  edit sorter = @sorter else fail Refusal.not_started
-  operations.run(edit sorter, operation)
+  edit job = @job else fail Refusal.not_started
+  operations.run(edit job, operation)
 }
 
 fn Session.answer(self, question: Question) -> Text {
   match question {
     :plan => reports.assignments(@routes, @plan())
-    :result => reports.result(@routes, @sorter else fail Refusal.not_started)
+    :result => reports.result(@routes, @finished_mail())
+    :batch => reports.batch_to_rerun(@routes, @finished_mail())
   }
 }
 
 fn Session.plan(self) -> Plan { Plan(@bins, @routes.stops.size) }
+
+fn Session.finished_mail(self) -> List<Letter> {
+  (@job else fail Refusal.not_started).finished_mail()
+}

@@ -135,15 +135,15 @@ test "two passes, with a bin that fills in the first" {
     ERR unfinished both passes have to be run and swept first
     > SWEEP 2
     shelf bin 2 letters 3
-    finished letters 5
+    finished letters 5 batch 0
     OK swept 1
     > RESULT
-    letter 5 stop 1 route elm address 1 Elm St
-    letter 2 stop 2 route elm address 2 Elm St
-    letter 3 stop 3 route elm address 3 Elm St
-    letter 1 stop 4 route elm address 4 Elm St
-    letter 4 stop 4 route elm address 4 Elm St
-    OK letters 5
+    place 1 letter 5 stop 1 route elm address 1 Elm St
+    place 2 letter 2 stop 2 route elm address 2 Elm St
+    place 3 letter 3 stop 3 route elm address 3 Elm St
+    place 4 letter 1 stop 4 route elm address 4 Elm St
+    place 5 letter 4 stop 4 route elm address 4 Elm St
+    OK letters 5 batch 0
     > START
     ERR finished both passes are over
     """)
@@ -208,7 +208,7 @@ test "an unreadable letter is diverted, and so are both letters of a double" {
     > START
     rejected letter 5 doubled
     rejected letter 4 doubled
-    finished letters 0
+    finished letters 0 batch 0
     OK feeder-empty
     """)
 }
@@ -242,7 +242,7 @@ test "a jam holds up the feeder and the end of the pass until it's cleared" {
     OK swept 1
     > CLEAR
     rejected letter 3 jammed
-    finished letters 1
+    finished letters 1 batch 0
     OK cleared
     """)
 }
@@ -266,9 +266,43 @@ test "a misplaced tray is reported as it's fed, and spoils the order" {
   session.tell(["START", "SWEEP"])
   session.play("""
     > RESULT
-    letter 2 stop 2 route elm address 2 Elm St
-    letter 1 stop 1 route elm address 1 Elm St
-    letter 3 stop 3 route elm address 3 Elm St
-    OK letters 3
+    place 1 letter 2 stop 2 route elm address 2 Elm St
+    place 2 letter 1 stop 1 route elm address 1 Elm St
+    place 3 letter 3 stop 3 route elm address 3 Elm St
+    OK letters 3 batch 2
     """)
+}
+
+test "the batch is run again, as often as it takes, and goes back into its gaps" {
+  var session = session_with_mail(9, [1, 2, 3, 4])
+  session.tell(["FLAW 4 unreadable", "START"])
+  expect session.ask(each("BATCH", "RERUN")).starts_with("ERR unfinished ")
+  session.tell(["SWEEP", "FEED 2 1", "START", "SWEEP"])
+  session.play("""
+    > BATCH
+    place 1 letter 2 stop 2 route elm address 2 Elm St
+    place 2 letter 1 stop 1 route elm address 1 Elm St
+    OK letters 3 batch 2
+    > RERUN
+    OK feeder 2
+    """)
+  session.tell(["START", "SWEEP", "FEED 2 1", "START"])
+  expect session.ask("SWEEP").contains("finished letters 3 batch 2")
+
+  session.tell(["RERUN", "START", "SWEEP", "FEED 1 2", "START", "SWEEP"])
+  session.play("""
+    > RESULT
+    place 1 letter 1 stop 1 route elm address 1 Elm St
+    place 2 letter 2 stop 2 route elm address 2 Elm St
+    place 3 letter 3 stop 3 route elm address 3 Elm St
+    OK letters 3 batch 0
+    > RERUN
+    ERR in-order there's nothing to run again
+    """)
+}
+
+test "a misplaced tray that did no harm needs no rerun" {
+  var session = session_with_mail(9, [1, 4])
+  session.tell(["START", "SWEEP", "FEED 2 1", "START", "SWEEP"])
+  expect session.ask("BATCH") == "OK letters 2 batch 0"
 }
