@@ -20,7 +20,7 @@ test "consoles that work at once each have their own routes" with scenarios {
 
 test "a stranger's first line closes the connection, but a later slip doesn't" with scenarios {
   with_server(() => {
-    unknown = "ERR unknown-command there's no such command\n"
+    unknown = "ERR unknown-command HELP lists the commands\n"
     reply = write_bytes("stranger", "EHLO there\nROUTE north\n", 1s)
     expect reply.bytes() == unknown.bytes and reply.is_closed()
 

@@ -23,7 +23,7 @@ pub type Operation =
   | clear
   | rerun
 
-pub type Question = plan | result | batch
+pub type Question = plan | status | letters | result | batch | help
 
 table Verb | usage: Str {
   route    | "ROUTE name (one word, up to 32 bytes)"
@@ -37,11 +37,16 @@ table Verb | usage: Str {
   sweep    | "SWEEP [bin]"
   feed     | "FEED tray [tray ...]"
   clear    | "CLEAR"
+  status   | "STATUS"
+  letters  | "LETTERS"
   result   | "RESULT"
   batch    | "BATCH"
   rerun    | "RERUN"
   reset    | "RESET"
+  help     | "HELP"
 }
+
+pub fn usages() -> List<Text> { Verb.all.map(verb => copy verb.usage) }
 
 pub fn parse(line: [u8]) -> Command {
   words = (line.utf8() else fail Refusal.unknown_command).words().list()
@@ -69,8 +74,11 @@ fn parse_arguments(verb: Verb, arguments: [Str]) -> Command? {
     (:clear, []) => :operate(:clear)
     (:rerun, []) => :operate(:rerun)
     (:plan, []) => :ask(:plan)
+    (:status, []) => :ask(:status)
+    (:letters, []) => :ask(:letters)
     (:result, []) => :ask(:result)
     (:batch, []) => :ask(:batch)
+    (:help, []) => :ask(:help)
     (:reset, []) => :reset
     else => none
   }

@@ -27,7 +27,7 @@ pub type Refusal =
 // The word after ERR is for the console, and the rest is for the trainee.
 pub fn Refusal.reply(self) -> Text {
   explanation: Text = match self {
-    :unknown_command => "unknown-command there's no such command"
+    :unknown_command => "unknown-command HELP lists the commands"
     :usage(form) => "usage {form}"
     :over_quota(limit, things) => "quota an exercise can have at most {limit} {things}"
     :no_route => "no-route begin a ROUTE first"

@@ -1,5 +1,7 @@
 // Words the replies that have several lines. The trainee counts bins and stops from 1.
+import ./account { Sighting }
 import ./batch
+import ./job { Job }
 import ./mail { Letter }
 import ./plan { Plan }
 import ./routes { Routes }
@@ -21,6 +23,57 @@ pub fn tray_line(tray: Tray) -> Text {
 
 pub fn misplaced_line(misplaced: Misplaced) -> Text {
   "misplaced tray {misplaced.tray} ahead-of {misplaced.due}\n"
+}
+
+// What's in the machine, and how many letters are in each kind of place.
+pub fn status(job: Job) -> Text {
+  sorter = job.sorter
+  var reply = ""
+  for bin, letters in sorter.bins {
+    reply.add(
+      "bin {bin + 1} letters {letters.size}{if sorter.is_full(bin) { " full" } else { "" }}\n"
+    )
+  }
+
+  for tray in sorter.rack { reply.add(tray_line(tray)) }
+  for misplaced in sorter.misplaced { reply.add(misplaced_line(misplaced)) }
+
+  stage = if sorter.is_finished() { "finished" } else { "{sorter.pass.name}-pass" }
+  reply + "OK {stage} reruns {job.reruns} {tally(account.find_letters(job))}\n"
+}
+
+fn tally(sightings: [Sighting]) -> Text {
+  var feeder = 0, jam = 0, bins = 0, trays = 0, shelves = 0, rejects = 0
+  for sighting in sightings {
+    match sighting.location {
+      :feeder => feeder += 1
+      :jam => jam += 1
+      :bin(_) => bins += 1
+      :tray(_) => trays += 1
+      :shelf => shelves += 1
+      :reject(_) => rejects += 1
+    }
+  }
+
+  "feeder {feeder} jam {jam} bins {bins} trays {trays} shelves {shelves} rejects {rejects}"
+}
+
+pub fn letters(routes: Routes, sightings: [Sighting]) -> Text {
+  var reply = ""
+  for Sighting { letter, location } in sightings {
+    at: Text = match location {
+      :feeder => "feeder"
+      :jam => "jam"
+      :bin(bin) => "bin-{bin + 1}"
+      :tray(number) => "tray-{number}"
+      :shelf => "shelf"
+      :reject(mishap) => "reject-{mishap.name}"
+    }
+
+    reply.add("letter {letter.id} at {at} {routes.describe(letter.stop)}\n")
+  }
+
+  reply + "OK letters {sightings.size}\n"
 }
 
 pub fn verdict(mail: [Letter]) -> Text { "letters {mail.size} batch {batch.pull(mail).batch.size}" }

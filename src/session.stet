@@ -1,4 +1,5 @@
 // One trainee's exercise. It carries out each command and words the reply, and never waits.
+import ./account
 import ./job { Job }
 import ./mail { Letter, Mail }
 import ./operations
@@ -79,8 +80,17 @@ fn Session.operate(edit self, operation: Operation) -> Text {
 fn Session.answer(self, question: Question) -> Text {
   match question {
     :plan => reports.assignments(@routes, @plan())
+    :status => {
+      job = @job else return "OK loading stops {@routes.stops.size} letters {@mail.letters.size}\n"
+      reports.status(job)
+    }
+    :letters => reports.letters(@routes, match @job {
+      some(job) => account.find_letters(job)
+      none => account.all_at(@mail.letters, :feeder)
+    })
     :result => reports.result(@routes, @finished_mail())
     :batch => reports.batch_to_rerun(@routes, @finished_mail())
+    :help => protocol.usages().map(usage => "usage {usage}\n").join("") + "OK\n"
   }
 }
 

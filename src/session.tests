@@ -306,3 +306,50 @@ test "a misplaced tray that did no harm needs no rerun" {
   session.tell(["START", "SWEEP", "FEED 2 1", "START", "SWEEP"])
   expect session.ask("BATCH") == "OK letters 2 batch 0"
 }
+
+test "every letter is accounted for, wherever it is" {
+  var session = session_with_mail(1, [1, 2, 3, 4, 1])
+  session.tell(["FLAW 3 unreadable", "FLAW 4 jam1"])
+  expect session.ask("STATUS") == "OK loading stops 4 letters 5"
+  expect session.ask("LETTERS").count("at feeder") == 5
+
+  session.tell(["START", "SWEEP 1"])
+  session.play("""
+    > STATUS
+    bin 1 letters 0
+    bin 2 letters 1 full
+    tray 1 bin 1 letters 1
+    OK first-pass reruns 0 feeder 1 jam 1 bins 1 trays 1 shelves 0 rejects 1
+    > LETTERS
+    letter 1 at tray-1 stop 1 route elm address 1 Elm St
+    letter 2 at bin-2 stop 2 route elm address 2 Elm St
+    letter 3 at reject-unreadable stop 3 route elm address 3 Elm St
+    letter 4 at jam stop 4 route elm address 4 Elm St
+    letter 5 at feeder stop 1 route elm address 1 Elm St
+    OK letters 5
+    """)
+}
+
+test "the status recalls misplaced trays, and counts kept letters and rejects during a rerun" {
+  var session = session_with_mail(9, [1, 2, 3, 4])
+  session.tell(["FLAW 4 unreadable", "START", "SWEEP", "FEED 2 1", "START", "SWEEP"])
+  session.play("""
+    > STATUS
+    bin 1 letters 0
+    bin 2 letters 0
+    misplaced tray 2 ahead-of 1
+    OK finished reruns 0 feeder 0 jam 0 bins 0 trays 0 shelves 3 rejects 1
+    > RERUN
+    OK feeder 2
+    > STATUS
+    bin 1 letters 0
+    bin 2 letters 0
+    OK first-pass reruns 1 feeder 2 jam 0 bins 0 trays 0 shelves 1 rejects 1
+    """)
+}
+
+test "HELP lists the commands" {
+  var session = Session.new()
+  help = session.ask("help")
+  expect help.contains("\nusage FEED tray [tray ...]\n") and help.ends_with("\nOK")
+}
