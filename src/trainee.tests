@@ -1,0 +1,151 @@
+// A clumsy trainee does things at random, and then finishes with care. The rules in NOTES.md are
+// checked from the replies alone, as a console would see them.
+import ./mail { Flaw }
+import ./session { Session }
+
+type House = Int where 1 <= it <= 9
+type Small = Int where 1 <= it <= 4
+type TrayChoice = Int where 0 <= it <= 5
+type Step = start | sweep(Small) | sweep_all | clear | run_pass | feed(TrayChoice) | rerun
+
+data TestLetter { house: House, flaw: Flaw? }
+
+type Trainee {
+  session: Session,
+  letters: List<TestLetter>,
+  capacity: Small,
+  has_misplaced_tray: Bool = false,  // In the current run.
+}
+
+// Three bins, and three routes of three houses each, which are walked from house 1 to house 9.
+fn Trainee.new(letters: [TestLetter], capacity: Small) -> Trainee {
+  var session = Session.new()
+  _ = session.respond("SETUP 3 {capacity}")
+  for house in 1..=9 {
+    if house % 3 == 1 { _ = session.respond("ROUTE from-{house}") }
+    _ = session.respond("STOP house {house}")
+  }
+
+  for at, letter in letters {
+    _ = session.respond("LETTER house {letter.house}")
+    if letter.flaw is some(flaw) { _ = session.respond("FLAW {at + 1} {flaw.name}") }
+  }
+
+  _ = session.respond("START")
+  Trainee { session, letters: copy letters, capacity }
+}
+
+fn Trainee.ask(edit self, line: Str) -> Text {
+  before = copy @session
+  @session.respond(line) catch refusal {
+    expect @session == before
+    refusal.reply()
+  }
+}
+
+// Returns the lines of a reply that begin with this word.
+fn Trainee.lines(edit self, command: Str, word: Str) -> List<Text> {
+  @ask(command).lines().filter(line => line.starts_with("{word} ")).map(line => copy line)
+}
+
+// Returns the number that follows a word in a line.
+fn number(line: Str, word: Str) -> Int {
+  words = line.words().list()
+  words[(words.find(word) else panic("no {word} in {line}")) + 1].to_int() else panic("no number")
+}
+
+fn Trainee.check_account(edit self) {
+  ids = @lines("LETTERS", "letter").map(line => number(line, "letter"))
+  expect ids == List.filled_by(@letters.size, i => i + 1)
+  for line in @lines("STATUS", "bin") {
+    expect number(line, "letters") <= @capacity
+    expect line.ends_with(" full") == (number(line, "letters") == @capacity)
+  }
+}
+
+fn Trainee.run_pass(edit self) {
+  loop {
+    reply = @ask("START")
+    if reply.contains("OK jam") { _ = @ask("CLEAR") } else { _ = @ask("SWEEP") }
+    if not reply.contains("OK jam") and not reply.contains("OK bin-full") { return }
+  }
+}
+
+fn Trainee.feed(edit self, tray: Str) {
+  is_early = @lines("STATUS", "tray").any(other => number(other, "bin") < number(tray, "bin"))
+  reply = @ask("FEED {number(tray, "tray")}")
+  if reply.starts_with("ERR first-pass") { return }
+  expect reply.starts_with("misplaced tray {number(tray, "tray")} ") == is_early
+  if is_early { @has_misplaced_tray = true }
+}
+
+fn Trainee.take_step(edit self, step: Step) {
+  match step {
+    :start => _ = @ask("START")
+    :sweep(bin) => _ = @ask("SWEEP {bin}")
+    :sweep_all => _ = @ask("SWEEP")
+    :clear => _ = @ask("CLEAR")
+    :run_pass => @run_pass()
+    :feed(choice) => {
+      trays = @lines("STATUS", "tray")
+      if not trays.is_empty() { @feed(trays[choice % trays.size]) }
+    }
+    :rerun => if @ask("RERUN").starts_with("OK") { @has_misplaced_tray = false }
+  }
+
+  @check_account()
+}
+
+// Finishes the run with the remaining trays in order, and returns the houses as they came out.
+fn Trainee.finish(edit self) -> List<Int> {
+  @run_pass()
+  for tray in @lines("STATUS", "tray").sorted_by(line => number(line, "bin")) { @feed(tray) }
+  @run_pass()
+  @check_account()
+
+  expect @ask("STATUS").contains("OK finished")
+  sorted = @lines("RESULT", "place").map(line => @letters[number(line, "letter") - 1])
+  expect sorted.all(letter => letter.flaw is not some(:unreadable | :jam1 | :jam2))
+
+  // Only a flaw costs a letter its place, and it takes at most one other with it.
+  expect sorted.size >= @letters.size - 2 * @letters.count(letter => letter.flaw is not none)
+  sorted.map(letter => Int(letter.house))
+}
+
+fn check_exercise(letters: [TestLetter], capacity: Small, steps: [Step]) {
+  var trainee = Trainee(letters, capacity)
+  for step in steps { trainee.take_step(step) }
+
+  houses = trainee.finish()
+  if not trainee.has_misplaced_tray { expect houses.is_sorted() }
+
+  needs_rerun = trainee.ask("RERUN").starts_with("OK")
+  expect needs_rerun == not houses.is_sorted()
+  expect trainee.finish() == houses.sorted()
+}
+
+test "no fumbling loses a letter, and one careful rerun mends any order" (
+  first: TestLetter,
+  rest: List<TestLetter>,
+  capacity: Small,
+  steps: List<Step>,
+) {
+  check_exercise([first] + rest, capacity, steps)
+}
+
+// Random steps seldom get as far as a second rerun.
+test "the same holds when trays are fed at random in three runs" (
+  rest: List<TestLetter>,
+  capacity: Small,
+  choices: [[TrayChoice; 4]; 3],
+) {
+  var steps = List<Step>()
+  for run in choices {
+    steps += [:rerun, :run_pass]
+    for choice in run { steps.push(:feed(choice)) }
+    steps.push(:run_pass)
+  }
+
+  every_house = List.filled_by(9, i => TestLetter { house: 9 - i, flaw: none })
+  check_exercise(every_house + rest, capacity, steps)
+}
