@@ -2,7 +2,99 @@
 import exec
 import net
 import settings
+import tasks
 import unix
+import server/listener { Connection }
+
+// Returns the lines of the reply.
+fn ask(edit console: Connection, command: Str) -> List<Text> {
+  console.send("{command}\n")
+  var lines = List<Text>()
+  loop {
+    line = console.read_line(1_024).utf8_lossy()
+    lines.push(line)
+    if line.starts_with("OK") or line.starts_with("ERR") { return lines }
+  }
+}
+
+// Returns the lines of a reply, whose last line has to begin in this way.
+fn demand(edit console: Connection, command: Str, ending: Str = "OK") -> List<Text> {
+  var lines = ask(edit console, command)
+  last = lines.pop() else panic("no reply")
+  if not last.starts_with(ending) { panic("{command} was answered with {last}") }
+  lines
+}
+
+// Returns the number that follows a word in a line.
+fn number(line: Str, word: Str) -> Int {
+  words = line.words().list()
+  words[(words.find(word) else panic("no {word} in {line}")) + 1].to_int() else panic("no number")
+}
+
+// Names and addresses are as long as they may be.
+fn load_routes(edit console: Connection, routes: Size, stops_each: Size) {
+  for route in 0..routes {
+    _ = demand(edit console, "ROUTE {route.zero_pad(32)}")
+    for stop in 0..stops_each {
+      _ = demand(edit console, "STOP {(route * stops_each + stop).zero_pad(100)}")
+    }
+  }
+}
+
+fn run_pass(edit console: Connection) {
+  loop {
+    halt = ask(edit console, "START").last() else panic("no reply")
+    _ = ask(edit console, if halt.starts_with("OK jam") { "CLEAR" } else { "SWEEP" })
+    if not halt.starts_with("OK jam") and not halt.starts_with("OK bin-full") { return }
+  }
+}
+
+// Returns the stops of the finished mail.
+fn run_both_passes(edit console: Connection, is_backward: Bool) -> List<Int> {
+  run_pass(edit console)
+  var trays = demand(edit console, "STATUS", "OK second-pass")
+    .filter(line => line.starts_with("tray"))
+    .sorted_by(line => number(line, "bin"))
+  if is_backward { trays.reverse() }
+  for some_trays in trays.chunks(150) {
+    _ = demand(edit console, "FEED {some_trays.map(line => "{number(line, "tray")}").join(" ")}")
+  }
+
+  run_pass(edit console)
+  demand(edit console, "RESULT").map(line => number(line, "stop"))
+}
+
+// The trays go back in the wrong order, and then a rerun has to mend that.
+fn run_exercise(edit console: Connection, bins: Size, capacity: Size, letters: Size, seed: Int) {
+  load_routes(edit console, bins * bins / 10, 10)
+  _ = demand(edit console, "SETUP {bins} {capacity}")
+  _ = demand(edit console, "MAIL {letters} {seed} 5")
+  _ = demand(edit console, "PLAN")
+
+  spoiled = run_both_passes(edit console, true)
+  _ = demand(edit console, "BATCH")
+  _ = demand(edit console, "RERUN")
+  if run_both_passes(edit console, false) != spoiled.sorted() { panic("the mail is out of order") }
+
+  account = demand(edit console, "LETTERS")
+  ids = account.map(line => number(line, "letter"))
+  rejects = account.count(line => line.contains("at reject"))
+  if ids != List.filled_by(letters, i => i + 1) or spoiled.size + rejects != letters {
+    panic("the letters don't add up")
+  }
+}
+
+fn fill_quotas(edit console: Connection) {
+  load_routes(edit console, 1_000, 20)
+  _ = demand(edit console, "MAIL 50000 1 100")
+  for command in ["ROUTE more", "STOP more", "MAIL 1 1"] {
+    _ = demand(edit console, command, "ERR quota")
+  }
+
+  _ = demand(edit console, "LETTERS", "OK letters 50000")
+  _ = demand(edit console, "SETUP 100 1")
+  _ = demand(edit console, "START", "ERR too-many-stops")
+}
 
 fn main() {
   program = Env.get("PROGRAM") else panic("PROGRAM isn't set")
@@ -12,12 +104,16 @@ fn main() {
     else panic("the server didn't start")
   if Exec.stream(server, :output)?.next() is none { panic("the server didn't start") }
 
-  var clients = List<net.Conn>()
-  for _ in 0..20 { clients.push(net.connect("127.0.0.1", port)) }
-  for client in clients { client.add("ROUTE north\n".bytes) }
-  for client in clients {
-    if (client.next() else []).utf8_lossy() != "OK route north\n" { panic("wrong reply") }
-  }
+  // A class works at once, while two consoles try the largest sizes.
+  _ = tasks.map_index(10, i => {
+    socket = net.connect("127.0.0.1", port)
+    var console = listener.wrap_outgoing(socket.id(), 60s)
+    match i {
+      0 => fill_quotas(edit console)
+      1 => run_exercise(edit console, 100, 1, 50_000, i)
+      else => run_exercise(edit console, 10, 20, 500, i)
+    }
+  })
 
   // On Windows, :term is a kill.
   stopped = exec.stop(server, :term, 10s)
