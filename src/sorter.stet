@@ -31,6 +31,29 @@ pub type Sorter {
   pub readonly shelves: List<List<Letter>>,  // What each bin has yielded in the second pass.
   pub readonly misplaced: List<Misplaced> = [],
 }
+  claim @bins.size == @plan.bins and @shelves.size == @plan.bins
+
+  // No letter is lost, copied or changed.
+  claim every method {
+    every letter: Letter { @copies(letter) == (old self).copies(letter) }
+  }
+
+  // No bin overflows.
+  claim every bin in @bins { bin.size <= @capacity }
+
+  // Letters without flaws are never held back.
+  claim if @flaws.size == 0 { @jam is none and @rejects.size == 0 }
+  claim every method { identical(@flaws, old @flaws) }
+
+// How many times a letter is found, in all the places that it could be.
+pub spec fn Sorter.copies(self, letter: Letter) -> Int {
+  @feeder.items().count_of(letter)
+    + Int(@jam == letter)
+    + @rejects.count(reject => reject.letter == letter)
+    + @bins.sum(bin => bin.count_of(letter))
+    + @rack.sum(tray => tray.letters.count_of(letter))
+    + @shelves.sum(shelf => shelf.count_of(letter))
+}
 
 pub fn Sorter.new(
   plan: Plan,
@@ -39,6 +62,8 @@ pub fn Sorter.new(
   flaws: Map<Size, Flaw>,
 ) -> Sorter {
   require every letter in letters { letter.stop < plan.stops }
+  claim every letter: Letter { result.copies(letter) == letters.count_of(letter) }
+  claim identical(result.flaws, flaws)
 
   Sorter {
     plan,
@@ -52,6 +77,13 @@ pub fn Sorter.new(
 
 // Runs the feeder until something stops it.
 pub fn Sorter.start(edit self) -> Halt {
+  // The feeder only stops for the reason that it gives.
+  claim match result {
+    :out_of_mail => @feeder.size == 0
+    :bin_full(bin) => bin < @bins.size and @bins[bin].size == @capacity
+    :jam(letter) => @jam == letter
+  }
+
   loop {
     if @feed_letter() is some(halt) { return halt }
   }
@@ -140,7 +172,13 @@ pub fn Sorter.feed_tray(edit self, number: Int) {
     @misplaced.push(Misplaced { tray: tray.number, due: due.number })
   }
 
-  for letter in tray.letters { @feeder.push_back(letter) }
+  push_all(edit @feeder, tray.letters)
+}
+
+fn push_all(edit feeder: Deque<Letter>, letters: [Letter]) {
+  claim feeder.items() == (old feeder).items() + letters
+
+  for letter in letters { feeder.push_back(letter) }
 }
 
 fn Sorter.is_clear(self) -> Bool {
@@ -150,4 +188,13 @@ fn Sorter.is_clear(self) -> Bool {
 pub fn Sorter.is_finished(self) -> Bool { @pass is :second and @rack.is_empty() and @is_clear() }
 
 // The second pass's letters, from the first bin to the last.
-pub fn Sorter.output(self) -> List<Letter> { @shelves.flat_map(shelf => shelf) }
+pub fn Sorter.output(self) -> List<Letter> {
+  // At the end, each letter is either here or among the rejects.
+  claim if @is_finished() {
+    every letter: Letter {
+      result.count_of(letter) + @rejects.count(reject => reject.letter == letter) == @copies(letter)
+    }
+  }
+
+  @shelves.flat_map(shelf => shelf)
+}
