@@ -8,6 +8,12 @@ const max_letters = 50_000  // This quota bounds one connection's memory.
 // Letters are numbered from 1, in the order that they were loaded.
 pub data Letter { id: Size, stop: Size }
 
+pub spec fn in_walking_order(letters: [Letter]) -> Bool {
+  every j in 0..letters.size {
+    every i in 0..j { letters[i].stop <= letters[j].stop }
+  }
+}
+
 pub type Mishap = unreadable | doubled | jammed
 
 // What will go wrong with a letter, and when.

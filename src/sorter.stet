@@ -1,5 +1,7 @@
 // The machine, as it takes one batch of letters through both passes.
-import ./mail { Flaw, Letter, Mishap }
+part proofs/sorter
+
+import ./mail { Flaw, Letter, Mishap, in_walking_order }
 import ./plan { Capacity, Pass, Plan }
 import ./refusal { Refusal }
 
@@ -44,6 +46,36 @@ pub type Sorter {
   // Letters without flaws are never held back.
   claim if @flaws.size == 0 { @jam is none and @rejects.size == 0 }
   claim every method { identical(@flaws, old @flaws) }
+
+  // Each letter is where the plan says.
+  claim every b, bin in @bins { all_go_to(@plan, @pass, bin, b) }
+  claim every tray in @rack { all_go_to(@plan, :first, tray.letters, tray.bin) }
+  claim every b, shelf in @shelves { all_go_to(@plan, :second, shelf, b) }
+  claim if @pass is :first {
+    every shelf in @shelves { shelf.size == 0 }
+  }
+
+  // Until a tray is misplaced, the second pass takes letters in the order of their first bins, and
+  // that keeps what each bin yields in walking order.
+  claim if @pass is :second and @misplaced.size == 0 {
+    in_first_bin_order(@plan, @feeder.items())
+      and every tray in @rack { none_beyond(@plan, @feeder.items(), tray.bin) }
+  }
+  claim if @pass is :second and @misplaced.size == 0 {
+    every b in 0..@bins.size { in_walking_order(@shelves[b] + @bins[b]) }
+  }
+  claim if @pass is :second and @misplaced.size == 0 {
+    every b in 0..@bins.size {
+      every letter in @feeder.items() {
+        none_beyond(@plan, @shelves[b] + @bins[b], @plan.bin(:first, letter.stop))
+      }
+    }
+  }
+  claim if @pass is :second and @misplaced.size == 0 {
+    every b in 0..@bins.size {
+      every tray in @rack { none_beyond(@plan, @shelves[b] + @bins[b], tray.bin) }
+    }
+  }
 
 // How many times a letter is found, in all the places that it could be.
 pub spec fn Sorter.copies(self, letter: Letter) -> Int {
@@ -167,6 +199,14 @@ pub fn Sorter.find_tray(self, number: Int) -> Size {
 // is noted but still fed. The order of one bin's trays doesn't matter, since any two of their
 // letters that meet in a bin again are for the same stop.
 pub fn Sorter.feed_tray(edit self, number: Int) {
+  // The tray is reported exactly when one from a lower bin was waiting.
+  claim if (old @rack).first_where(tray => tray.number == number) is some(fed)
+      and old @pass is :second {
+    succeeds
+      and @misplaced.size
+        == old @misplaced.size + Int(any other in old @rack { other.bin < fed.bin })
+  }
+
   tray = @rack.remove(@find_tray(number))
   if @rack.min_by(other => other.bin) is some(due) and due.bin < tray.bin {
     @misplaced.push(Misplaced { tray: tray.number, due: due.number })
@@ -194,6 +234,14 @@ pub fn Sorter.output(self) -> List<Letter> {
     every letter: Letter {
       result.count_of(letter) + @rejects.count(reject => reject.letter == letter) == @copies(letter)
     }
+  }
+
+  // If no tray was misplaced, it's in exact delivery order.
+  claim if @misplaced.size == 0 { in_walking_order(result) }
+
+  prove if @misplaced.size == 0 { in_walking_order(@shelves.flat_map(shelf => shelf)) } by {
+    prove every shelf in @shelves { in_walking_order(shelf) }
+    joined_shelves_are_in_order(@plan, @shelves)
   }
 
   @shelves.flat_map(shelf => shelf)
