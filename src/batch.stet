@@ -1,6 +1,8 @@
 // Finds the letters that have to be run again. They're pulled from the finished mail, sorted by
 // themselves, and put back into the gaps that they left.
-import ./mail { Letter }
+part proofs/batch
+
+import ./mail { Letter, in_walking_order }
 
 // The finished mail with its batch pulled out.
 pub data Pulled {
@@ -8,11 +10,47 @@ pub data Pulled {
   batch: List<Letter>,
 }
 
+// The stop that belongs in each place.
+spec fn wanted_stops(mail: [Letter]) -> [Size] { mail.map(letter => letter.stop).sorted() }
+
+pub spec fn gaps(kept: [Letter?]) -> Int { kept.count(place => place is none) }
+
+// The items that stand where `kept` has a gap.
+spec fn at_gaps<T: Exact>(kept: [Letter?], items: [T]) -> [T] {
+  if kept.size == 0 { return [] }
+  last = kept.size - 1
+  earlier = at_gaps(kept[..last], items)
+  if kept[last] is none and last < items.size { earlier + [items[last]] } else { earlier }
+}
+
 // Pulls each letter that stands where another stop's letter belongs.
 pub fn pull(mail: [Letter]) -> Pulled {
+  claim result.kept.size == mail.size and result.batch.size == gaps(result.kept)
+  claim every place in 0..mail.size {
+    result.kept[place]
+      == if mail[place].stop == wanted_stops(mail)[place] { some(mail[place]) } else { none }
+  }
+
+  claim every letter: Letter {
+    result.kept.count_of(letter) + result.batch.count_of(letter) == mail.count_of(letter)
+  }
+
+  claim result.batch == at_gaps(result.kept, mail)
+
   wanted = mail.map(letter => letter.stop).sorted()
   var kept = List<Letter?>(), batch = List<Letter>()
   for place, letter in mail {
+    invariant kept.size == place and batch.size == gaps(kept)
+    invariant every p in 0..place {
+      kept[p] == if mail[p].stop == wanted[p] { some(mail[p]) } else { none }
+    }
+
+    invariant every other: Letter {
+      kept.count_of(other) + batch.count_of(other) == mail[..place].count_of(other)
+    }
+
+    invariant batch == at_gaps(kept, mail)
+
     if letter.stop == wanted[place] {
       kept.push(letter)
     } else {
@@ -27,9 +65,22 @@ pub fn pull(mail: [Letter]) -> Pulled {
 // Fills the gaps from first to last.
 pub fn put_back(kept: [Letter?], batch: [Letter]) -> List<Letter> {
   require batch.size == kept.count(place => place is none)
+  claim result.size == kept.size and at_gaps(kept, result) == batch
+  claim every place in 0..kept.size { kept[place] is none or kept[place] == result[place] }
+  claim every letter: Letter {
+    result.count_of(letter) == kept.count_of(letter) + batch.count_of(letter)
+  }
 
   var mail = List<Letter>(), used = 0
-  for place in kept {
+  for at, place in kept {
+    invariant mail.size == at and used == gaps(kept[..at])
+    invariant every p in 0..at { kept[p] is none or kept[p] == mail[p] }
+    invariant at_gaps(kept[..at], mail) == batch[..used]
+    invariant every letter: Letter {
+      mail.count_of(letter) == kept[..at].count_of(letter) + batch[..used].count_of(letter)
+    }
+
+    proof at_gaps_ignores_extra(kept[..at], mail, [place else batch[used]])
     if place is some(letter) {
       mail.push(letter)
     } else {
@@ -39,4 +90,41 @@ pub fn put_back(kept: [Letter?], batch: [Letter]) -> List<Letter> {
   }
 
   mail
+}
+
+// If the batch comes back in walking order, so is all the mail.
+pub proof fn rerun_mends_order(mail: [Letter], again: [Letter]) {
+  require pull(mail) returns _
+  require is_permutation(again, pull(mail).batch), in_walking_order(again)
+  claim if put_back(pull(mail).kept, again) returns mended { in_walking_order(mended) }
+
+  kept = pull(mail).kept
+  wanted = wanted_stops(mail)
+  stops = mail.map(letter => letter.stop)
+  again_stops = again.map(letter => letter.stop)
+  gaps_hold_the_difference(kept, stops, wanted)
+  at_gaps_of_stops(kept, mail)
+  permutation_map(again, pull(mail).batch, letter => letter.stop)
+  prove is_permutation(at_gaps(kept, stops), at_gaps(kept, wanted))
+  prove is_permutation(again_stops, at_gaps(kept, wanted))
+  at_gaps_ascend(kept, wanted)
+  only_one_order(again_stops, at_gaps(kept, wanted))
+  if put_back(kept, again) returns mended {
+    at_gaps_of_stops(kept, mended)
+    same_at_gaps(kept, mended.map(letter => letter.stop), wanted)
+    prove every place in 0..mail.size { mended[place].stop == wanted[place] }
+  }
+}
+
+// However the mail is put in walking order, each letter of the batch has to give up its place.
+pub proof fn no_smaller_batch_would_do(mail: [Letter], mended: [Letter]) {
+  require is_permutation(mended, mail), in_walking_order(mended)
+  claim if pull(mail) returns pulled {
+    every place in 0..mail.size {
+      pulled.kept[place] is not none or mended[place] != mail[place]
+    }
+  }
+
+  permutation_map(mended, mail, letter => letter.stop)
+  only_one_order(mended.map(letter => letter.stop), wanted_stops(mail))
 }
