@@ -1,30 +1,69 @@
 // Accounts for the letters, by looking in every place that can hold one.
 import ./job { Job }
 import ./mail { Letter, Mishap }
+import ./sorter { Reject, Sorter, Tray }
 
 pub type Location = feeder | jam | bin(Size) | tray(Size) | shelf | reject(Mishap)
 pub data Sighting { letter: Letter, location: Location }
 
+spec fn times_seen(sightings: [Sighting], letter: Letter) -> Int {
+  sightings.count(sighting => sighting.letter == letter)
+}
+
 // Returns the sightings in the order that the letters were loaded.
 pub fn find_letters(job: Job) -> List<Sighting> {
-  sorter = job.sorter
-  var found = List<Sighting>()
-  for letter in sorter.feeder { found.push(Sighting { letter, location: :feeder }) }
-  if sorter.jam is some(letter) { found.push(Sighting { letter, location: :jam }) }
-  for bin, letters in sorter.bins { found.append(all_at(letters, :bin(bin))) }
-  for tray in sorter.rack { found.append(all_at(tray.letters, :tray(tray.number))) }
-  for shelf in sorter.shelves { found.append(all_at(shelf, :shelf)) }
-  for place in job.kept {
-    if place is some(letter) { found.push(Sighting { letter, location: :shelf }) }
-  }
+  // No place is overlooked, and none is counted twice.
+  claim every letter: Letter { times_seen(result, letter) == job.copies(letter) }
 
-  for reject in job.earlier_rejects + sorter.rejects {
-    found.push(Sighting { letter: reject.letter, location: :reject(reject.mishap) })
-  }
-
+  kept = job.kept.filter_map(place => place)
+  prove every letter: Letter { kept.count_of(letter) == job.kept.count_of(letter) }
+  found = in_sorter(job.sorter) + among_rejects(job.earlier_rejects) + all_at(kept, :shelf)
+  prove every letter: Letter { times_seen(found, letter) == job.copies(letter) }
   found.sorted_by(sighting => sighting.letter.id)
 }
 
+fn in_sorter(sorter: Sorter) -> List<Sighting> {
+  claim every letter: Letter { times_seen(result, letter) == sorter.copies(letter) }
+
+  var found = all_at(sorter.feeder.map(letter => letter), :feeder)
+  if sorter.jam is some(letter) { found.push(Sighting { letter, location: :jam }) }
+  found
+    + in_piles(sorter.bins, bin => :bin(bin))
+    + in_trays(sorter.rack)
+    + in_piles(sorter.shelves, _ => :shelf)
+    + among_rejects(sorter.rejects)
+}
+
+fn in_piles(piles: [List<Letter>], locate: fn(Size) -> Location) -> List<Sighting> {
+  claim every letter: Letter {
+    times_seen(result, letter) == piles.sum(pile => pile.count_of(letter))
+  }
+
+  var found = List<Sighting>()
+  for at, pile in piles { found.append(all_at(pile, locate(at))) }
+  found
+}
+
+fn in_trays(trays: [Tray]) -> List<Sighting> {
+  claim every letter: Letter {
+    times_seen(result, letter) == trays.sum(tray => tray.letters.count_of(letter))
+  }
+
+  var found = List<Sighting>()
+  for tray in trays { found.append(all_at(tray.letters, :tray(tray.number))) }
+  found
+}
+
+fn among_rejects(rejects: [Reject]) -> List<Sighting> {
+  claim every letter: Letter {
+    times_seen(result, letter) == rejects.count(reject => reject.letter == letter)
+  }
+
+  rejects.map(reject => Sighting { letter: reject.letter, location: :reject(reject.mishap) })
+}
+
 pub fn all_at(letters: [Letter], location: Location) -> List<Sighting> {
+  claim every letter: Letter { times_seen(result, letter) == letters.count_of(letter) }
+
   letters.map(letter => Sighting { letter, location })
 }
