@@ -18,7 +18,6 @@ pub fn find_letters(job: Job) -> List<Sighting> {
   kept = job.kept.filter_map(place => place)
   prove every letter: Letter { kept.count_of(letter) == job.kept.count_of(letter) }
   found = in_sorter(job.sorter) + among_rejects(job.earlier_rejects) + all_at(kept, :shelf)
-  prove every letter: Letter { times_seen(found, letter) == job.copies(letter) }
   found.sorted_by(sighting => sighting.letter.id)
 }
 

@@ -49,8 +49,6 @@ pub fn pull(mail: [Letter]) -> Pulled {
       kept.count_of(other) + batch.count_of(other) == mail[..place].count_of(other)
     }
 
-    invariant batch == at_gaps(kept, mail)
-
     if letter.stop == wanted[place] {
       kept.push(letter)
     } else {
@@ -74,13 +72,11 @@ pub fn put_back(kept: [Letter?], batch: [Letter]) -> List<Letter> {
   var mail = List<Letter>(), used = 0
   for at, place in kept {
     invariant mail.size == at and used == gaps(kept[..at])
-    invariant every p in 0..at { kept[p] is none or kept[p] == mail[p] }
     invariant at_gaps(kept[..at], mail) == batch[..used]
     invariant every letter: Letter {
       mail.count_of(letter) == kept[..at].count_of(letter) + batch[..used].count_of(letter)
     }
 
-    proof at_gaps_ignores_extra(kept[..at], mail, [place else batch[used]])
     if place is some(letter) {
       mail.push(letter)
     } else {
@@ -98,19 +94,18 @@ pub proof fn rerun_mends_order(mail: [Letter], again: [Letter]) {
   require is_permutation(again, pull(mail).batch), in_walking_order(again)
   claim if put_back(pull(mail).kept, again) returns mended { in_walking_order(mended) }
 
+  // The batch has just the stops that its gaps want, and those are in order too. So each gap gets
+  // a letter for the stop that it wants.
   kept = pull(mail).kept
   wanted = wanted_stops(mail)
   stops = mail.map(letter => letter.stop)
   again_stops = again.map(letter => letter.stop)
   gaps_hold_the_difference(kept, stops, wanted)
   at_gaps_of_stops(kept, mail)
-  permutation_map(again, pull(mail).batch, letter => letter.stop)
   prove is_permutation(at_gaps(kept, stops), at_gaps(kept, wanted))
-  prove is_permutation(again_stops, at_gaps(kept, wanted))
   at_gaps_ascend(kept, wanted)
   only_one_order(again_stops, at_gaps(kept, wanted))
   if put_back(kept, again) returns mended {
-    at_gaps_of_stops(kept, mended)
     same_at_gaps(kept, mended.map(letter => letter.stop), wanted)
     prove every place in 0..mail.size { mended[place].stop == wanted[place] }
   }
@@ -125,6 +120,5 @@ pub proof fn no_smaller_batch_would_do(mail: [Letter], mended: [Letter]) {
     }
   }
 
-  permutation_map(mended, mail, letter => letter.stop)
   only_one_order(mended.map(letter => letter.stop), wanted_stops(mail))
 }

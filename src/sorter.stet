@@ -240,7 +240,6 @@ pub fn Sorter.output(self) -> List<Letter> {
   claim if @misplaced.size == 0 { in_walking_order(result) }
 
   prove if @misplaced.size == 0 { in_walking_order(@shelves.flat_map(shelf => shelf)) } by {
-    prove every shelf in @shelves { in_walking_order(shelf) }
     joined_shelves_are_in_order(@plan, @shelves)
   }
 

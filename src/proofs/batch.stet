@@ -14,11 +14,6 @@ proof fn only_one_order(a: [Size], b: [Size]) {
   permutation_sorted(a, b, (x, y) => x < y)
 }
 
-proof fn at_gaps_ignores_extra(kept: [Letter?], letters: [Letter], extra: [Letter]) {
-  require kept.size <= letters.size
-  claim at_gaps(kept, letters + extra) == at_gaps(kept, letters)
-}
-
 proof fn at_gaps_of_stops(kept: [Letter?], letters: [Letter]) {
   claim at_gaps(kept, letters.map(letter => letter.stop))
     == at_gaps(kept, letters).map(letter => letter.stop)

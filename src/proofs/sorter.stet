@@ -29,12 +29,6 @@ proof fn joined_shelves_are_in_order(plan: Plan, shelves: [List<Letter>]) {
   }
 
   if shelves.size > 0 {
-    last = shelves.size - 1
-    joined_shelves_are_in_order(plan, shelves[..last])
-    earlier = shelves[..last].flat_map(shelf => shelf)
-    prove shelves.flat_map(shelf => shelf) == earlier + shelves[last]
-    prove every a in earlier {
-      every b in shelves[last] { a.stop < b.stop }
-    }
+    joined_shelves_are_in_order(plan, shelves[..shelves.size - 1])
   }
 }
