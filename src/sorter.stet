@@ -47,6 +47,10 @@ pub type Sorter {
   claim if @flaws.size == 0 { @jam is none and @rejects.size == 0 }
   claim every method { identical(@flaws, old @flaws) }
 
+  // A report of a misplaced tray is only made as a tray is fed, and is never withdrawn.
+  claim every method except [feed_tray] { @misplaced == old @misplaced }
+  claim every method { (old @misplaced).is_prefix_of(@misplaced) }
+
   // Each letter is where the plan says.
   claim every b, bin in @bins { all_go_to(@plan, @pass, bin, b) }
   claim every tray in @rack { all_go_to(@plan, :first, tray.letters, tray.bin) }
@@ -95,7 +99,7 @@ pub fn Sorter.new(
 ) -> Sorter {
   require every letter in letters { letter.stop < plan.stops }
   claim every letter: Letter { result.copies(letter) == letters.count_of(letter) }
-  claim identical(result.flaws, flaws)
+  claim identical(result.flaws, flaws) and result.misplaced.size == 0
 
   Sorter {
     plan,
@@ -206,6 +210,8 @@ pub fn Sorter.feed_tray(edit self, number: Int) {
       and @misplaced.size
         == old @misplaced.size + Int(any other in old @rack { other.bin < fed.bin })
   }
+
+  claim if fails { identical(self, old self) }
 
   tray = @rack.remove(@find_tray(number))
   if @rack.min_by(other => other.bin) is some(due) and due.bin < tray.bin {
