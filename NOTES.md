@@ -13,3 +13,18 @@
 5. Running the reported batch again puts the mail right, and no smaller batch would.
 6. A bin never overflows. The feeder stops, and tells me which bin is full.
 7. Unreadable and doubled letters are diverted, and never reach the carrier's sorted mail.
+
+## Other rules
+- All the routes share one plan, and come out one after another in the order that they were loaded. A letter that's among another route's mail is out of place.
+- Commands, route names and addresses ignore case and extra spaces. An address can be a stop only once, on any route.
+- A route's name is one word of up to 32 bytes, and an address has up to 100. Neither may have control characters.
+- A letter for an address that isn't a stop is refused as it's loaded, and gets no number.
+- A letter has at most one flaw, and the last one that's given counts.
+- A doubled letter takes the next one on the feeder with it, whatever that one's flaw. If none is behind it, it's sorted as usual.
+- A jam catches one letter, which becomes a reject when it's cleared. Rejects are left for sorting by hand, and are never fed again.
+- A full bin stops the feeder only when the next letter needs it. That letter stays on the feeder.
+- The second pass begins by itself once the feeder, the jam and the bins are all clear, and it ends in the same way once no tray is left.
+- Trays from the same bin can go back in any order. A tray that's been fed can't be taken back.
+- A misplaced tray that happened to leave the mail in order gives an empty batch, and RERUN is then refused.
+- A rerun has no flaws. Its trays are numbered from 1 again, and STATUS lists only its own misplaced trays.
+- Blank lines are ignored. A connection is closed if its first line isn't a command, if a line is too long or takes a minute to arrive, or after an hour of silence.

@@ -1,3 +1,99 @@
 # Two-Pass Letter Sorter
 
-A simulated mail sorter for training holiday staff. A console drives it over TCP, a line at a time.
+A simulated mail sorter, for teaching holiday staff that trays have to go back in the right order. A training console connects over TCP, loads routes and made-up mail, and works the machine. Each connection has a sorter to itself.
+
+The first pass deals the stops out over the bins in turn. Its trays are fed back lowest bin first, and the second pass then gives each bin a stretch of the walk, in order. So 4 bins can sort 16 stops, and 10 can sort 100.
+
+    stet build
+    tmp/main --listen 127.0.0.1:9000
+
+Connect with anything that sends lines of text. There's no sign-in, and nothing is saved.
+
+## An exercise
+The console sends the lines that are marked `>`. This trainee feeds tray 2 too soon.
+
+    > SETUP 2 3
+    OK bins 2 capacity 3
+    > ROUTE elm
+    OK route elm
+    > STOP 1 Elm St
+    OK stop 1 route elm address 1 Elm St
+    > STOP 3 Elm St
+    OK stop 2 route elm address 3 Elm St
+    > STOP 4 Elm St
+    OK stop 3 route elm address 4 Elm St
+    > LETTER 4 Elm St
+    OK letter 1 stop 3 route elm address 4 Elm St
+    > LETTER 3 Elm St
+    OK letter 2 stop 2 route elm address 3 Elm St
+    > LETTER 1 Elm St
+    OK letter 3 stop 1 route elm address 1 Elm St
+    > START
+    OK feeder-empty
+    > SWEEP
+    tray 1 bin 1 letters 2
+    tray 2 bin 2 letters 1
+    second-pass trays 2
+    OK swept 2
+    > FEED 2 1
+    misplaced tray 2 ahead-of 1
+    OK feeder 3
+    > START
+    OK feeder-empty
+    > SWEEP
+    shelf bin 1 letters 2
+    shelf bin 2 letters 1
+    finished letters 3 batch 2
+    OK swept 2
+    > BATCH
+    place 1 letter 2 stop 2 route elm address 3 Elm St
+    place 2 letter 3 stop 1 route elm address 1 Elm St
+    OK letters 3 batch 2
+
+After `RERUN`, `START`, `SWEEP`, `FEED 1 2`, `START` and `SWEEP`, the mail is right:
+
+    > RESULT
+    place 1 letter 3 stop 1 route elm address 1 Elm St
+    place 2 letter 2 stop 2 route elm address 3 Elm St
+    place 3 letter 1 stop 3 route elm address 4 Elm St
+    OK letters 3 batch 0
+
+## Commands
+A command is one line of UTF-8, of up to 1,024 bytes. Its reply ends with a line that begins with `OK`, or is the one line `ERR code explanation`, and then nothing has changed. `BYE reason` means that the server is closing the connection.
+
+| Before the first START | |
+|-|-|
+| `SETUP bins capacity` | Sets 2 to 100 bins, of 1 to 50,000 letters each. The default is 4 bins of 10. |
+| `ROUTE name` | Begins a route. There can be 1,000. |
+| `STOP address` | Adds the latest route's next stop. 20,000 can be loaded in all. |
+| `LETTER address` | Loads a letter for a stop. There can be 50,000. |
+| `MAIL count seed [percent-flawed]` | Makes up letters for the stops so far. |
+| `FLAW letter kind` | Makes a letter `unreadable`, or has it double or jam in pass 1 or 2: `double1`, `double2`, `jam1`, `jam2`. |
+
+| At the machine | |
+|-|-|
+| `START` | Runs the feeder until `feeder-empty`, `bin-full` or `jam`, and lists new rejects and full bins. It's refused if there are more stops than bins × bins. |
+| `SWEEP [bin]` | Empties one bin, or all. In pass 1 each makes a tray, and in pass 2 its letters go to the carriers' shelves. |
+| `CLEAR` | Takes a jammed letter out. |
+| `FEED tray [tray ...]` | Puts trays on the feeder for pass 2, and reports those that are misplaced. |
+| `RERUN` | Puts the batch on the feeder for two more passes, after which it goes back into the gaps that it left. |
+
+| Any time | |
+|-|-|
+| `PLAN` | Lists each stop's two bins, or says that there are too many stops. |
+| `STATUS` | Lists the bins, waiting trays and misplaced trays, and counts the letters in each kind of place. |
+| `LETTERS` | Says where each letter is. |
+| `RESULT`, `BATCH` | Once both passes are over, lists the mail as it came out, or just the letters to run again. |
+| `RESET`, `HELP` | Begins an empty exercise, or lists the commands. |
+
+## What's proved
+These hold for any mail, and whatever the trainee does at the machine.
+- If no tray is misplaced, the letters of a run come out in order of their stops' numbers.
+- The machine records a tray as misplaced exactly when it's fed while one from a lower bin is waiting.
+- No letter is lost or copied, in a run or when a batch is pulled and put back. At the end each is in the finished mail or among the rejects, and the search behind `LETTERS` finds each as often as it was loaded.
+- A plan is refused exactly when it has more stops than bins × bins, and no two stops get the same pair of bins.
+- If the batch comes back in order, putting it into its gaps puts all the mail in order. No letter of the batch could have kept its place.
+- No bin holds more than its capacity, and the reason that the feeder gives for stopping is true.
+- Mail that has no flaws is never rejected or jammed.
+
+The rest is only tested: that stops are numbered in the order of their routes and addresses find the right one, which letters a flaw diverts, that a rerun sends the batch through the machine and back, which tray a report names, parsing, the wording and totals of replies, and connections. One test has a trainee fumble at random, and another runs the largest exercise on the built server. It's checked at run time that a rerun returns a letter for each gap.
