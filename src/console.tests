@@ -1,0 +1,92 @@
+// A console sends commands at random, and every reply has to be the one that model.tests gives.
+import random { Rng }
+import ./model { Command, Load, Model }
+import ./session { Session }
+
+fn line_for(command: Command) -> Text {
+  match command {
+    :load(:setup(bins, capacity)) => "SETUP {bins} {capacity}"
+    :load(:route(name)) => "ROUTE {name}"
+    :load(:stop(address)) => "STOP {address}"
+    :load(:letter(address)) => "LETTER {address}"
+    :load(:flaw(id, kind)) => "FLAW {id} {kind}"
+    :plan => "PLAN"
+    :status => "STATUS"
+    :letters => "LETTERS"
+    :reset => "RESET"
+  }
+}
+
+type Comparison {
+  session: Session = Session.new(),
+  model: Model = Model.new(),
+  transcript: Text = "",
+}
+
+// Of a refusal, only the code is compared, and it has to leave the session as it was.
+fn Comparison.compare(edit self, command: Command) -> Text {
+  line = line_for(command)
+  before = copy @session
+  reply = @session.respond(line) catch refusal {
+    expect @session == before
+    refusal.reply().words().list()[..2].join(" ") + "\n"
+  }
+
+  wanted = (@model.respond(command).join("\n") + "\n") catch refused { "ERR {refused.code}\n" }
+  expect (line, reply) == (line, wanted)
+  reply
+}
+
+// After each command, every letter and every total has to be where the model has it.
+fn Comparison.send(edit self, command: Command) {
+  reply = @compare(command)
+  @transcript.add("> {line_for(command)}\n{reply}")
+  _ = @compare(:status)
+  _ = @compare(:letters)
+}
+
+const flaws: List<Text> = ["unreadable", "double1", "double2", "jam1", "jam2"]
+
+// There are few names, in either case, so that the same one often comes up again.
+fn random_name(edit rng: Rng, word: Str, count: Size) -> Text {
+  name = "{word}{rng.below(count)}"
+  if rng.below(2) == 0 { name } else { name.upper_ascii() }
+}
+
+fn random_load(edit rng: Rng, houses: Size) -> Load {
+  match rng.below(16) {
+    0 => :setup(1 + rng.below(4), rng.below(5))
+    1..=2 => :route(random_name(edit rng, "walk", 3))
+    3..=6 => :stop(random_name(edit rng, "house ", houses))
+    7..=13 => :letter(random_name(edit rng, "house ", houses))
+    else => :flaw(rng.below(12), flaws[rng.below(flaws.size)])
+  }
+}
+
+// Returns the commands and their replies.
+fn compare_exercise(seed: Int) -> Text {
+  var rng = random.new(seed), comparison = Comparison {}
+  houses = 2 + rng.below(10)
+  for _ in 0..rng.below(80) { comparison.send(:load(random_load(edit rng, houses))) }
+  comparison.send(:plan)
+  comparison.send(:reset)
+  comparison.transcript
+}
+
+test "every reply is the model's, and a refused command changes nothing" (seed: Int) {
+  _ = compare_exercise(seed)
+}
+
+// Without this, a change to the odds above could leave the comparison with little to compare.
+test "the random exercises meet every kind of refusal" {
+  transcripts = List.filled_by(40, seed => compare_exercise(seed))
+  wanted = [
+    "ERR usage",
+    "ERR no-route",
+    "ERR duplicate",
+    "ERR unknown-address",
+    "ERR no-such-letter",
+    "PLAN\nERR too-many-stops",
+  ]
+  expect wanted.filter(text => not transcripts.any(transcript => transcript.contains(text))) == []
+}
