@@ -24,6 +24,7 @@
 - A jam catches one letter, which becomes a reject when it's cleared. Rejects are left for sorting by hand, and are never fed again.
 - A full bin stops the feeder only when the next letter needs it. That letter stays on the feeder.
 - The second pass begins by itself once the feeder, the jam and the bins are all clear, and it ends in the same way once no tray is left.
+- A misplaced tray's report names the tray that was due, which is the first that was swept of those waiting from the lowest bin.
 - Trays from the same bin can go back in any order. A tray that's been fed can't be taken back.
 - A misplaced tray that happened to leave the mail in order gives an empty batch, and RERUN is then refused.
 - A rerun has no flaws. Its trays are numbered from 1 again, and STATUS lists only its own misplaced trays.

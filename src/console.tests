@@ -1,6 +1,6 @@
 // A console sends commands at random, and every reply has to be the one that model.tests gives.
 import random { Rng }
-import ./model { Command, Load, Model }
+import ./model { Command, Load, Model, Work }
 import ./session { Session }
 
 fn line_for(command: Command) -> Text {
@@ -10,9 +10,17 @@ fn line_for(command: Command) -> Text {
     :load(:stop(address)) => "STOP {address}"
     :load(:letter(address)) => "LETTER {address}"
     :load(:flaw(id, kind)) => "FLAW {id} {kind}"
+    :work(:start) => "START"
+    :work(:sweep(bin)) => "SWEEP {bin}"
+    :work(:sweep_all) => "SWEEP"
+    :work(:clear) => "CLEAR"
+    :work(:feed(trays)) => "FEED {trays.map(tray => "{tray}").join(" ")}"
+    :work(:rerun) => "RERUN"
     :plan => "PLAN"
     :status => "STATUS"
     :letters => "LETTERS"
+    :result => "RESULT"
+    :batch => "BATCH"
     :reset => "RESET"
   }
 }
@@ -41,8 +49,7 @@ fn Comparison.compare(edit self, command: Command) -> Text {
 fn Comparison.send(edit self, command: Command) {
   reply = @compare(command)
   @transcript.add("> {line_for(command)}\n{reply}")
-  _ = @compare(:status)
-  _ = @compare(:letters)
+  for question in [Command.status, :letters, :result, :batch] { _ = @compare(question) }
 }
 
 const flaws: List<Text> = ["unreadable", "double1", "double2", "jam1", "jam2"]
@@ -63,12 +70,39 @@ fn random_load(edit rng: Rng, houses: Size) -> Load {
   }
 }
 
+// Some of the waiting trays in any order, now and then with one that's repeated or isn't there.
+fn random_trays(edit rng: Rng, model: Model) -> List<Int> {
+  var trays = model.rack.map(tray => tray.number)
+  rng.shuffle(edit trays)
+  trays.truncate(1 + rng.below(6))
+  if trays.is_empty() or rng.below(4) == 0 { trays.insert(rng.below(trays.size + 1), rng.below(6)) }
+  trays
+}
+
+fn random_work(edit rng: Rng, model: Model) -> Work {
+  match rng.below(13) {
+    0..=3 => :start
+    4..=6 => :sweep_all
+    7 => :sweep(1 + rng.below(5))
+    8..=9 => :clear
+    10..=11 => :feed(random_trays(edit rng, model))
+    else => :rerun
+  }
+}
+
 // Returns the commands and their replies.
 fn compare_exercise(seed: Int) -> Text {
   var rng = random.new(seed), comparison = Comparison {}
   houses = 2 + rng.below(10)
   for _ in 0..rng.below(80) { comparison.send(:load(random_load(edit rng, houses))) }
-  comparison.send(:plan)
+  for _ in 0..100 {
+    comparison.send(match rng.below(20) {
+      0 => :load(random_load(edit rng, houses))
+      1 => :plan
+      else => :work(random_work(edit rng, comparison.model))
+    })
+  }
+
   comparison.send(:reset)
   comparison.transcript
 }
@@ -78,7 +112,7 @@ test "every reply is the model's, and a refused command changes nothing" (seed: 
 }
 
 // Without this, a change to the odds above could leave the comparison with little to compare.
-test "the random exercises meet every kind of refusal" {
+test "the random exercises meet every kind of event and refusal" {
   transcripts = List.filled_by(40, seed => compare_exercise(seed))
   wanted = [
     "ERR usage",
@@ -87,6 +121,32 @@ test "the random exercises meet every kind of refusal" {
     "ERR unknown-address",
     "ERR no-such-letter",
     "PLAN\nERR too-many-stops",
+    "START\nERR too-many-stops",
+    "ERR no-mail",
+    "ERR started",
+    "ERR not-started",
+    "ERR no-such-bin",
+    "ERR empty-bin",
+    "ERR no-jam",
+    "ERR first-pass",
+    "ERR no-such-tray",
+    "ERR unfinished",
+    "ERR finished",
+    "ERR in-order",
+    "unreadable\nrejected",
+    "doubled\n",
+    "jammed\n",
+    "OK bin-full",
+    "\nmisplaced tray",
+    "RERUN\nOK",
   ]
   expect wanted.filter(text => not transcripts.any(transcript => transcript.contains(text))) == []
+  expect transcripts.any(transcript => transcript.count("RERUN\nOK") >= 2)
+
+  feeds = transcripts.join("")
+    .split_text("> ")
+    .filter(exchange => exchange.starts_with("FEED"))
+    .map(exchange => copy exchange)
+  expect feeds.any(exchange => exchange.count("misplaced") >= 2)
+  expect feeds.any(exchange => exchange.contains("ERR duplicate"))
 }

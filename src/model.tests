@@ -8,7 +8,8 @@ pub type Load =
   | letter(Text)
   | flaw(id: Int, kind: Text)
 
-pub type Command = load(Load) | plan | status | letters | reset
+pub type Work = start | sweep(Int) | sweep_all | clear | feed(List<Int>) | rerun
+pub type Command = load(Load) | work(Work) | plan | status | letters | result | batch | reset
 
 // The word after ERR.
 pub data Refused { code: Text }
@@ -17,13 +18,19 @@ data Stop { route: Text, address: Text }
 
 // Everything is numbered from 1, as a console sees it. `at` is the word that LETTERS gives.
 data Piece { id: Int, stop: Int, flaw: Text = "", at: Text = "feeder" }
+pub data Tray { number: Int, bin: Int }
 
 pub type Model {
   bins: Int = 4,
   capacity: Int = 10,
   routes: List<Text> = [],
   stops: List<Stop> = [],
-  pieces: List<Piece> = [],
+  pieces: List<Piece> = [],  // In the order that they came to where they are.
+  pass: Int = 0,             // This is 0 until the first START.
+  pub readonly rack: List<Tray> = [],
+  misplaced: List<Text> = [],
+  reruns: Int = 0,
+  kept: List<Piece?> = [],  // What a rerun left of the finished mail. These aren't in `pieces`.
 }
 
 pub fn Model.new() -> Model { Model {} }
@@ -36,9 +43,12 @@ fn refuse_if(is_refused: Bool, code: Str) {
 pub fn Model.respond(edit self, command: Command) -> List<Text> {
   match command {
     :load(load) => [@load(load)]
+    :work(work) => @work(work)
     :plan => @plan()
-    :status => ["OK loading stops {@stops.size} letters {@pieces.size}"]
+    :status => @status()
     :letters => @letters()
+    :result => @places(only_strays: false)
+    :batch => @places(only_strays: true)
     :reset => {
       self = Model.new()
       ["OK reset"]
@@ -47,9 +57,10 @@ pub fn Model.respond(edit self, command: Command) -> List<Text> {
 }
 
 fn Model.load(edit self, load: Load) -> Text {
+  refuse_if(load is :setup(bins, capacity) and (bins < 2 or capacity < 1), "usage")
+  refuse_if(@pass > 0, "started")
   match load {
     :setup(bins, capacity) => {
-      refuse_if(bins < 2 or capacity < 1, "usage")
       (@bins, @capacity) = (bins, capacity)
       "OK bins {bins} capacity {capacity}"
     }
@@ -106,7 +117,222 @@ fn Model.plan(self) -> List<Text> {
 }
 
 fn Model.letters(self) -> List<Text> {
-  pieces = @pieces.sorted_by(piece => piece.id)
+  pieces = @all_pieces().sorted_by(piece => piece.id)
   pieces.map(piece => "letter {piece.id} at {piece.at} {@describe(piece.stop)}")
     + ["OK letters {pieces.size}"]
+}
+
+fn Model.all_pieces(self) -> List<Piece> { @pieces + @kept.filter_map(place => place) }
+
+fn Model.pile(self, at: Str) -> List<Piece> { @pieces.filter(piece => piece.at == at) }
+
+fn Model.move(edit self, pieces: [Piece], to: Str) {
+  for piece in pieces {
+    @pieces.retain(other => other.id != piece.id)
+    @pieces.push(Piece { ..piece, at: to })
+  }
+}
+
+fn Model.count(self, kind: Str) -> Int { @all_pieces().count(piece => piece.at.starts_with(kind)) }
+
+fn Model.is_clear(self) -> Bool { @count("feeder") + @count("jam") + @count("bin") == 0 }
+
+fn Model.is_finished(self) -> Bool { @pass == 2 and @is_clear() and @count("tray") == 0 }
+
+fn Model.work(edit self, work: Work) -> List<Text> {
+  if @pass == 0 {
+    refuse_if(work is not :start, "not-started")
+    _ = @bin_pairs()
+    refuse_if(@pieces.is_empty(), "no-mail")
+    @pass = 1
+  }
+
+  refuse_if(@is_finished() and work is not :rerun, "finished")
+  var lines = List<Text>()
+  outcome = match work {
+    :start => @start(edit lines)
+    :sweep(bin) => @sweep([bin], edit lines)
+    :sweep_all => @sweep(List.filled_by(@bins, at => at + 1), edit lines)
+    :clear => @clear(edit lines)
+    :feed(trays) => @feed(trays, edit lines)
+    :rerun => @rerun()
+  }
+
+  for bin in 1..=@bins {
+    if work is :start and @pile("bin-{bin}").size == @capacity { lines.push("full bin {bin}") }
+  }
+
+  if @pass == 1 and @is_clear() {
+    @pass = 2
+    lines.push("second-pass trays {@rack.size}")
+  }
+
+  if @is_finished() { lines.push("finished {@verdict()}") }
+  lines + ["OK {outcome}"]
+}
+
+fn Model.start(edit self, edit lines: List<Text>) -> Text {
+  loop {
+    feeder = @pile("feeder")
+    if @pile("jam") is [stuck] { return "jam letter {stuck.id} feeder {feeder.size}" }
+    next = feeder.first() else return "feeder-empty"
+    if next.flaw == "unreadable" {
+      @reject([next], "unreadable", edit lines)
+    } else if next.flaw == "jam{@pass}" {
+      @move([next], "jam")
+    } else if next.flaw == "double{@pass}" and feeder.size >= 2 {
+      @reject(feeder[..2], "doubled", edit lines)
+    } else {
+      (first, second) = @bin_pairs()[next.stop - 1]
+      bin = if @pass == 1 { first } else { second }
+      if @pile("bin-{bin}").size == @capacity { return "bin-full bin {bin} feeder {feeder.size}" }
+      @move([next], "bin-{bin}")
+    }
+  }
+}
+
+fn Model.reject(edit self, pieces: [Piece], reason: Str, edit lines: List<Text>) {
+  @move(pieces, "reject-{reason}")
+  for piece in pieces { lines.push("rejected letter {piece.id} {reason}") }
+}
+
+fn Model.clear(edit self, edit lines: List<Text>) -> Text {
+  refuse_if(@count("jam") == 0, "no-jam")
+  @reject(@pile("jam"), "jammed", edit lines)
+  "cleared"
+}
+
+fn Model.sweep(edit self, bins: [Int], edit lines: List<Text>) -> Text {
+  refuse_if(bins.any(bin => bin > @bins), "no-such-bin")
+  used = bins.filter(bin => not @pile("bin-{bin}").is_empty())
+  refuse_if(used.is_empty(), "empty-bin")
+  for bin in used {
+    if @pass == 1 {
+      tray = Tray { number: @rack.size + 1, bin }
+      @rack.push(tray)
+      @move(@pile("bin-{bin}"), "tray-{tray.number}")
+      lines.push(@tray_line(tray))
+    } else {
+      @move(@pile("bin-{bin}"), "shelf")
+      lines.push("shelf bin {bin} letters {@shelf(bin).size}")
+    }
+  }
+
+  "swept {used.size}"
+}
+
+fn Model.tray_line(self, tray: Tray) -> Text {
+  "tray {tray.number} bin {tray.bin} letters {@pile("tray-{tray.number}").size}"
+}
+
+fn Model.shelf(self, bin: Int) -> List<Piece> {
+  pairs = @bin_pairs()
+  @pile("shelf").filter(piece => pairs[piece.stop - 1].1 == bin)
+}
+
+fn Model.feed(edit self, numbers: [Int], edit lines: List<Text>) -> Text {
+  refuse_if(@pass == 1, "first-pass")
+  var trays = List<Tray>()
+  for number in numbers {
+    tray = @rack.first_where(tray => tray.number == number)
+      else fail Refused { code: "no-such-tray" }
+    refuse_if(trays.has(tray), "duplicate")
+    trays.push(tray)
+  }
+
+  for tray in trays {
+    due = @rack.sorted_by(other => (other.bin, other.number))[0]
+    if due.bin != tray.bin {
+      report = "misplaced tray {tray.number} ahead-of {due.number}"
+      @misplaced.push(report)
+      lines.push(report)
+    }
+
+    @rack.retain(other => other != tray)
+    @move(@pile("tray-{tray.number}"), "feeder")
+  }
+
+  "feeder {@count("feeder")}"
+}
+
+fn Model.finished_mail(self) -> List<Piece> {
+  refuse_if(@pass == 0, "not-started")
+  refuse_if(not @is_finished(), "unfinished")
+  var mail = List<Piece>()
+  for bin in 1..=@bins { mail += @shelf(bin) }
+  for place, kept in @kept {
+    if kept is some(piece) { mail.insert(place, piece) }
+  }
+
+  mail
+}
+
+// A stop's places come after one for each letter to an earlier stop.
+fn is_stray(mail: [Piece], place: Int) -> Bool {
+  stop = mail[place].stop
+  place < mail.count(piece => piece.stop < stop) or place >= mail.count(piece => piece.stop <= stop)
+}
+
+fn Model.verdict(self) -> Text {
+  mail = @finished_mail()
+  strays = List.filled_by(mail.size, place => place).count(place => is_stray(mail, place))
+  "letters {mail.size} batch {strays}"
+}
+
+fn Model.rerun(edit self) -> Text {
+  mail = @finished_mail()
+  refuse_if(mail.map(piece => piece.stop).is_sorted(), "in-order")
+  @pieces.retain(piece => piece.at != "shelf")
+  @kept = []
+  for place, piece in mail {
+    if is_stray(mail, place) {
+      @pieces.push(Piece { ..piece, flaw: "", at: "feeder" })
+      @kept.push(none)
+    } else {
+      @kept.push(piece)
+    }
+  }
+
+  @pass = 1
+  @misplaced = []
+  @reruns += 1
+  "feeder {@count("feeder")}"
+}
+
+fn Model.places(self, only_strays: Bool) -> List<Text> {
+  mail = @finished_mail()
+  var lines = List<Text>()
+  for place, piece in mail {
+    if only_strays and not is_stray(mail, place) { continue }
+    lines.push("place {place + 1} letter {piece.id} {@describe(piece.stop)}")
+  }
+
+  lines + ["OK {@verdict()}"]
+}
+
+fn Model.status(self) -> List<Text> {
+  if @pass == 0 {
+    return ["OK loading stops {@stops.size} letters {@pieces.size}"]
+  }
+
+  var lines = List<Text>()
+  for bin in 1..=@bins {
+    held = @pile("bin-{bin}").size
+    lines.push("bin {bin} letters {held}{if held == @capacity { " full" } else { "" }}")
+  }
+
+  stage = if @is_finished() {
+    "finished"
+  } else if @pass == 1 {
+    "first-pass"
+  } else {
+    "second-pass"
+  }
+
+  totals = "feeder {@count("feeder")} jam {@count("jam")} bins {@count("bin")}"
+    + " trays {@count("tray")} shelves {@count("shelf")} rejects {@count("reject")}"
+  lines
+    + @rack.map(tray => @tray_line(tray))
+    + @misplaced
+    + ["OK {stage} reruns {@reruns} {totals}"]
 }
