@@ -51,6 +51,14 @@ pub type Sorter {
   claim every method except [feed_tray] { @misplaced == old @misplaced }
   claim every method { (old @misplaced).is_prefix_of(@misplaced) }
 
+  // No two trays on the rack have the same number.
+  claim every j in 0..@rack.size {
+    every i in 0..j { @rack[i].number < @rack[j].number }
+  }
+  claim if @pass is :first {
+    every at, tray in @rack { tray.number == at + 1 }
+  }
+
   // Each letter is where the plan says.
   claim every b, bin in @bins { all_go_to(@plan, @pass, bin, b) }
   claim every tray in @rack { all_go_to(@plan, :first, tray.letters, tray.bin) }
@@ -209,6 +217,20 @@ pub fn Sorter.feed_tray(edit self, number: Int) {
     succeeds
       and @misplaced.size
         == old @misplaced.size + Int(any other in old @rack { other.bin < fed.bin })
+  }
+
+  // The report names this tray, and a waiting one from the lowest bin.
+  claim every report in @misplaced[old @misplaced.size..] {
+    report.tray == number and any due in @rack {
+      due.number == report.due and every other in old @rack { due.bin <= other.bin }
+    }
+  }
+
+  // Just this tray leaves the rack, and its letters keep their order.
+  claim if succeeds {
+    (old @rack).find_where(tray => tray.number == number) is some(at)
+      and @rack == (old @rack).without(at)
+      and @feeder.items() == (old @feeder).items() + (old @rack)[at].letters
   }
 
   claim if fails { identical(self, old self) }
