@@ -1,5 +1,5 @@
 // The machine, as it takes one batch of letters through both passes.
-part proofs/sorter
+part proofs/rejects, proofs/sorter
 
 import ./mail { Flaw, Letter, Mishap, in_walking_order }
 import ./plan { Capacity, Pass, Plan }
@@ -46,6 +46,21 @@ pub type Sorter {
   // Letters without flaws are never held back.
   claim if @flaws.size == 0 { @jam is none and @rejects.size == 0 }
   claim every method { identical(@flaws, old @flaws) }
+
+  // The order of the letters on the feeder decides exactly which are rejected, and why. Stopping
+  // for a jam or a full bin makes no difference.
+  claim every method except [feed_tray] { @rejects_due() == (old self).rejects_due() }
+
+  // A reject's reason is true, and it stays a reject.
+  claim have_true_reasons(@flaws, @rejects)
+  claim if @jam is some(letter) { jams(@flaws, @pass, letter) }
+  claim every method { (old @rejects).is_prefix_of(@rejects) }
+
+  // A letter that's unreadable or jams never gets past the feeder.
+  claim every bin in @bins { can_get_through(@flaws, @pass, bin) }
+  claim every tray in @rack { can_get_through(@flaws, :first, tray.letters) }
+  claim if @pass is :second { can_get_through(@flaws, :first, @feeder.items()) }
+  claim every shelf in @shelves { can_get_through(@flaws, :second, shelf) }
 
   // A report of a misplaced tray is only made as a tray is fed, and is never withdrawn.
   claim every method except [feed_tray] { @misplaced == old @misplaced }
@@ -233,6 +248,7 @@ pub fn Sorter.feed_tray(edit self, number: Int) {
       and @feeder.items() == (old @feeder).items() + (old @rack)[at].letters
   }
 
+  claim @rejects == old @rejects and @jam == old @jam
   claim if fails { identical(self, old self) }
 
   tray = @rack.remove(@find_tray(number))
@@ -266,6 +282,9 @@ pub fn Sorter.output(self) -> List<Letter> {
 
   // If no tray was misplaced, it's in exact delivery order.
   claim if @misplaced.size == 0 { in_walking_order(result) }
+
+  // It has no letter that's unreadable or jams.
+  claim can_get_through(@flaws, :second, result)
 
   prove if @misplaced.size == 0 { in_walking_order(@shelves.flat_map(shelf => shelf)) } by {
     joined_shelves_are_in_order(@plan, @shelves)
