@@ -20,10 +20,35 @@ pub type Routes {
   name_keys: Set<Text> = Set(),
   stops_by_address_key: Map<Text, Size> = Map(),
 }
+  // Each route's stops have one stretch of numbers, after those of the routes before it.
+  claim every stop in @stops { stop.route < @names.size }
+  claim every j in 0..@stops.size {
+    every i in 0..j { @stops[i].route <= @stops[j].route }
+  }
+
+  // A stop keeps its number, its address and its route.
+  claim every method {
+    (old @stops).is_prefix_of(@stops) and (old @names).is_prefix_of(@names)
+  }
+
+  // The index has each stop under its own address, and has nothing else.
+  claim every at, stop in @stops {
+    @stops_by_address_key.get(unicode.name_key(stop.address)) == at
+  }
+  claim every key, at in @stops_by_address_key {
+    at < @stops.size and unicode.name_key(@stops[at].address) == key
+  }
+
+pub spec fn Stop.has_address(self, address: Address) -> Bool {
+  unicode.name_key(@address) == unicode.name_key(address)
+}
 
 pub fn Routes.new() -> Routes { Routes {} }
 
 pub fn Routes.begin_route(edit self, name: RouteName) {
+  claim if succeeds { @names == old @names + [name] and @stops == old @stops }
+  claim if fails { identical(self, old self) }
+
   if @names.size >= max_routes { fail Refusal.over_quota(max_routes, "routes") }
   if not @name_keys.add(unicode.name_key(name)) { fail Refusal.duplicate_route }
   @names.push(name)
@@ -31,6 +56,17 @@ pub fn Routes.begin_route(edit self, name: RouteName) {
 
 // Adds a stop to the end of the latest route.
 pub fn Routes.add_stop(edit self, address: Address) {
+  claim if succeeds {
+    @stops == old @stops + [Stop { route: @names.size - 1, address }]
+  }
+
+  claim @names == old @names
+  claim fails
+    == (@names.size == 0
+      or old @stops.size >= 20_000
+      or any stop in old @stops { stop.has_address(address) })
+  claim if fails { identical(self, old self) }
+
   if @names.is_empty() { fail Refusal.no_route }
   if @stops.size >= max_stops { fail Refusal.over_quota(max_stops, "stops") }
   if @find_stop(address) is not none { fail Refusal.duplicate_address }
@@ -39,6 +75,10 @@ pub fn Routes.add_stop(edit self, address: Address) {
 }
 
 pub fn Routes.find_stop(self, address: Address) -> Size? {
+  // An address finds its own stop, and no other.
+  claim every at, stop in @stops { (result == at) == stop.has_address(address) }
+  claim if result is some(at) { at < @stops.size }
+
   @stops_by_address_key.get(unicode.name_key(address))
 }
 
