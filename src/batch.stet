@@ -16,21 +16,27 @@ spec fn wanted_stops(mail: [Letter]) -> [Size] { mail.map(letter => letter.stop)
 pub spec fn gaps(kept: [Letter?]) -> Int { kept.count(place => place is none) }
 
 // The items that stand where `kept` has a gap.
-spec fn at_gaps<T: Exact>(kept: [Letter?], items: [T]) -> [T] {
+pub spec fn at_gaps<T: Exact>(kept: [Letter?], items: [T]) -> [T] {
+  claim if kept.size <= items.size { result.size == gaps(kept) }
+
   if kept.size == 0 { return [] }
   last = kept.size - 1
   earlier = at_gaps(kept[..last], items)
   if kept[last] is none and last < items.size { earlier + [items[last]] } else { earlier }
 }
 
-// Pulls each letter that stands where another stop's letter belongs.
-pub fn pull(mail: [Letter]) -> Pulled {
-  claim result.kept.size == mail.size and result.batch.size == gaps(result.kept)
-  claim every place in 0..mail.size {
-    result.kept[place]
+// Whether `kept` has just those letters of the mail that stand where their stop belongs.
+pub spec fn is_kept_from(kept: [Letter?], mail: [Letter]) -> Bool {
+  kept.size == mail.size and every place in 0..mail.size {
+    kept[place]
       == if mail[place].stop == wanted_stops(mail)[place] { some(mail[place]) } else { none }
   }
+}
 
+// Pulls each letter that stands where another stop's letter belongs.
+pub fn pull(mail: [Letter]) -> Pulled {
+  claim is_kept_from(result.kept, mail) and result.batch.size == gaps(result.kept)
+  claim (result.batch.size == 0) == in_walking_order(mail)
   claim every letter: Letter {
     result.kept.count_of(letter) + result.batch.count_of(letter) == mail.count_of(letter)
   }
@@ -38,6 +44,10 @@ pub fn pull(mail: [Letter]) -> Pulled {
   claim result.batch == at_gaps(result.kept, mail)
 
   wanted = mail.map(letter => letter.stop).sorted()
+  prove if in_walking_order(mail) { mail.map(letter => letter.stop) == wanted } by {
+    only_one_order(mail.map(letter => letter.stop), wanted)
+  }
+
   var kept = List<Letter?>(), batch = List<Letter>()
   for place, letter in mail {
     invariant kept.size == place and batch.size == gaps(kept)
@@ -63,6 +73,7 @@ pub fn pull(mail: [Letter]) -> Pulled {
 // Fills the gaps from first to last.
 pub fn put_back(kept: [Letter?], batch: [Letter]) -> List<Letter> {
   require batch.size == kept.count(place => place is none)
+  proved require batch.size == gaps(kept)
   claim result.size == kept.size and at_gaps(kept, result) == batch
   claim every place in 0..kept.size { kept[place] is none or kept[place] == result[place] }
   claim every letter: Letter {
@@ -89,14 +100,13 @@ pub fn put_back(kept: [Letter?], batch: [Letter]) -> List<Letter> {
 }
 
 // If the batch comes back in walking order, so is all the mail.
-pub proof fn rerun_mends_order(mail: [Letter], again: [Letter]) {
-  require pull(mail) returns _
-  require is_permutation(again, pull(mail).batch), in_walking_order(again)
-  claim if put_back(pull(mail).kept, again) returns mended { in_walking_order(mended) }
+pub proof fn rerun_mends_order(mail: [Letter], kept: [Letter?], again: [Letter]) {
+  require is_kept_from(kept, mail)
+  require is_permutation(again, at_gaps(kept, mail)), in_walking_order(again)
+  claim if put_back(kept, again) returns mended { in_walking_order(mended) }
 
   // The batch has just the stops that its gaps want, and those are in order too. So each gap gets
   // a letter for the stop that it wants.
-  kept = pull(mail).kept
   wanted = wanted_stops(mail)
   stops = mail.map(letter => letter.stop)
   again_stops = again.map(letter => letter.stop)

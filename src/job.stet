@@ -2,10 +2,10 @@
 import ./batch
 import ./mail { Letter, in_walking_order }
 import ./refusal { Refusal }
-import ./sorter { Reject, Sorter }
+import ./sorter { Halt, Reject, Sorter, SweptTo }
 
 pub type Job {
-  pub sorter: Sorter,
+  pub readonly sorter: Sorter,
 
   // During a rerun, the finished mail with gaps for the letters that are in the sorter.
   pub readonly kept: List<Letter?> = [],
@@ -13,6 +13,18 @@ pub type Job {
   pub readonly reruns: Size = 0,
 }
   claim if @reruns == 0 { @kept.size == 0 }
+
+  // During a rerun the sorter holds exactly the batch, and has no flaws that could hold any back.
+  claim if @reruns > 0 { @sorter.flaws.size == 0 }
+  claim if @reruns > 0 {
+    any spoiled: List<Letter> { @is_rerunning(spoiled) }
+  }
+
+spec fn Job.is_rerunning(self, spoiled: [Letter]) -> Bool {
+  batch.is_kept_from(@kept, spoiled) and every letter: Letter {
+    @sorter.copies(letter) == batch.at_gaps(@kept, spoiled).count_of(letter)
+  }
+}
 
 // How many times a letter is found, in the sorter or out of it.
 pub spec fn Job.copies(self, letter: Letter) -> Int {
@@ -23,10 +35,19 @@ pub spec fn Job.copies(self, letter: Letter) -> Int {
 
 pub fn Job.new(take sorter: Sorter) -> Job { Job { sorter } }
 
+// The sorter is only worked through these, so that no caller can swap it for one with other mail.
+pub fn Job.start(edit self) -> Halt { @sorter.start() }
+pub fn Job.clear_jam(edit self) { @sorter.clear_jam() }
+pub fn Job.sweep(edit self, bin: Size) -> SweptTo { @sorter.sweep(bin) }
+pub fn Job.try_second_pass(edit self) -> Bool { @sorter.try_second_pass() }
+pub fn Job.feed_tray(edit self, number: Int) { @sorter.feed_tray(number) }
+
 // The mail as it would go to the carriers.
 pub fn Job.finished_mail(self) -> List<Letter> {
   claim fails == not @sorter.is_finished()
-  claim if succeeds and @reruns == 0 and @sorter.misplaced.size == 0 { in_walking_order(result) }
+
+  // A run with no misplaced tray puts the mail right, whatever happened in the runs before it.
+  claim if succeeds and @sorter.misplaced.size == 0 { in_walking_order(result) }
 
   // Each letter either goes to its carrier or is among the rejects.
   claim if succeeds {
@@ -38,7 +59,21 @@ pub fn Job.finished_mail(self) -> List<Letter> {
   }
 
   if not @sorter.is_finished() { fail Refusal.unfinished }
-  if @reruns == 0 { @sorter.output() } else { batch.put_back(@kept, @sorter.output()) }
+  output = @sorter.output()
+  if @reruns == 0 { return output }
+
+  prove every spoiled: List<Letter> {
+    if @is_rerunning(spoiled) { is_permutation(output, batch.at_gaps(@kept, spoiled)) }
+  }
+
+  mended = batch.put_back(@kept, output)
+  prove every spoiled: List<Letter> {
+    if @is_rerunning(spoiled) and in_walking_order(output) { in_walking_order(mended) }
+  } by {
+    batch.rerun_mends_order(spoiled, @kept, output)
+  }
+
+  mended
 }
 
 // Puts the batch on the feeder for two more passes. Its letters have been through both without a
@@ -46,11 +81,22 @@ pub fn Job.finished_mail(self) -> List<Letter> {
 pub fn Job.rerun(edit self) {
   claim every letter: Letter { @copies(letter) == (old self).copies(letter) }
 
-  pulled = batch.pull(@finished_mail())
+  // Finished mail can be rerun exactly when it's out of order, and then just its batch is fed.
+  claim if (old self).finished_mail() returns finished { fails == in_walking_order(finished) }
+  claim if succeeds {
+    (old self).finished_mail() returns finished
+      and batch.is_kept_from(@kept, finished)
+      and @sorter.feeder.items() == batch.at_gaps(@kept, finished)
+      and @sorter.misplaced.size == 0
+  }
+
+  finished = @finished_mail()
+  pulled = batch.pull(finished)
   if pulled.batch.is_empty() { fail Refusal.in_order }
 
   @earlier_rejects.extend(@sorter.rejects)
   @sorter = Sorter(@sorter.plan, @sorter.capacity, pulled.batch, Map())
   @kept = pulled.kept
   @reruns += 1
+  prove @is_rerunning(finished)
 }
