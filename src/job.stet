@@ -1,8 +1,8 @@
 // One load of mail, from its first run through the sorter to its last rerun.
 import ./batch
-import ./mail { Letter, in_walking_order }
+import ./mail { Letter, Mail, in_walking_order }
 import ./refusal { Refusal }
-import ./sorter { Halt, Reject, Sorter, SweptTo }
+import ./sorter { Halt, Reject, Sorter, SweptTo, all_get_through, gets_through, have_true_reasons }
 
 pub type Job {
   pub readonly sorter: Sorter,
@@ -20,6 +20,9 @@ pub type Job {
     any spoiled: List<Letter> { @is_rerunning(spoiled) }
   }
 
+  // A job keeps the mail and the machine that it began with.
+  claim every method { @continues(old self) }
+
 spec fn Job.is_rerunning(self, spoiled: [Letter]) -> Bool {
   batch.is_kept_from(@kept, spoiled) and every letter: Letter {
     @sorter.copies(letter) == batch.at_gaps(@kept, spoiled).count_of(letter)
@@ -31,6 +34,29 @@ pub spec fn Job.copies(self, letter: Letter) -> Int {
   @sorter.copies(letter)
     + @kept.count_of(letter)
     + @earlier_rejects.count(reject => reject.letter == letter)
+}
+
+// Whether the job holds exactly these letters, and has treated them as their flaws say.
+pub spec fn Job.is_sorting(self, loaded: Mail) -> Bool {
+  (every letter: Letter { @copies(letter) == loaded.letters.count_of(letter) })
+    and have_true_reasons(loaded.flaws, @earlier_rejects)
+    and if @reruns == 0 {
+      identical(@sorter.flaws, loaded.flaws)
+    } else {
+      every letter: Letter {
+        if @sorter.copies(letter) + @kept.count_of(letter) > 0 {
+          gets_through(loaded.flaws, :second, letter)
+        }
+      }
+    }
+}
+
+pub spec fn Job.continues(self, earlier: Job) -> Bool {
+  identical(@sorter.plan, earlier.sorter.plan)
+    and @sorter.capacity == earlier.sorter.capacity
+    and every loaded: Mail {
+      if earlier.is_sorting(loaded) { @is_sorting(loaded) }
+    }
 }
 
 pub fn Job.new(take sorter: Sorter) -> Job { Job { sorter } }
@@ -56,6 +82,11 @@ pub fn Job.finished_mail(self) -> List<Letter> {
           + (@earlier_rejects + @sorter.rejects).count(reject => reject.letter == letter)
         == @copies(letter)
     }
+  }
+
+  // No rerun lets in a letter that's unreadable or jams.
+  claim every loaded: Mail {
+    if succeeds and @is_sorting(loaded) { all_get_through(loaded.flaws, :second, result) }
   }
 
   if not @sorter.is_finished() { fail Refusal.unfinished }

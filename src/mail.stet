@@ -31,10 +31,17 @@ pub type Mail {
   pub readonly letters: List<Letter> = [],
   pub readonly flaws: Map<Size, Flaw> = Map(),  // By the letter's id.
 }
+  // No two letters have the same id, and one that's loaded stays as it is.
+  claim every at, letter in @letters { letter.id == at + 1 }
+  claim every method { (old @letters).is_prefix_of(@letters) }
 
 pub fn Mail.new() -> Mail { Mail {} }
 
 pub fn Mail.add(edit self, stop: Size) {
+  claim if succeeds {
+    @letters == old @letters + [Letter { id: @letters.size, stop }]
+  }
+
   @check_room(1)
   @letters.push(Letter { id: @letters.size + 1, stop })
 }
@@ -47,6 +54,9 @@ pub fn Mail.set_flaw(edit self, id: Int, flaw: Flaw) {
 
 // Adds letters with random stops and flaws. The same seed makes the same letters.
 pub fn Mail.make_up(edit self, count: Size, stops: Size, seed: Int, flawed: Percent) {
+  claim if succeeds { @letters.size == old @letters.size + count }
+  claim every at in old @letters.size..@letters.size { @letters[at].stop < stops }
+
   if stops == 0 { fail Refusal.no_stops }
   @check_room(count)
   var rng = random.new(seed)

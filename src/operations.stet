@@ -7,6 +7,8 @@ import ./sorter { Reject }
 
 // Returns the reply: a line for each thing that happened, and then OK.
 pub fn run(edit job: Job, operation: Operation) -> Text {
+  claim job.continues(old job)
+
   if job.sorter.is_finished() and operation is not :rerun { fail Refusal.finished }
 
   var events = ""

@@ -17,6 +17,18 @@ pub type Session {
   capacity: Capacity = 10,
   job: Job? = none,  // The first START makes this, and ends the loading.
 }
+  claim every letter in @mail.letters { letter.stop < @routes.stops.size }
+
+  // Whatever the console sends, the job holds exactly the letters that were loaded.
+  claim if @job is some(job) { job.is_sorting(@mail) }
+
+  // It runs on the machine that was set up, whose bins can tell all the stops apart.
+  claim if @job is some(job) {
+    job.sorter.plan.bins == @bins
+      and job.sorter.capacity == @capacity
+      and job.sorter.plan.stops == @routes.stops.size
+      and @routes.stops.size <= @bins * @bins
+  }
 
 pub fn Session.new() -> Session { Session {} }
 

@@ -57,10 +57,10 @@ pub type Sorter {
   claim every method { (old @rejects).is_prefix_of(@rejects) }
 
   // A letter that's unreadable or jams never gets past the feeder.
-  claim every bin in @bins { can_get_through(@flaws, @pass, bin) }
-  claim every tray in @rack { can_get_through(@flaws, :first, tray.letters) }
-  claim if @pass is :second { can_get_through(@flaws, :first, @feeder.items()) }
-  claim every shelf in @shelves { can_get_through(@flaws, :second, shelf) }
+  claim every bin in @bins { all_get_through(@flaws, @pass, bin) }
+  claim every tray in @rack { all_get_through(@flaws, :first, tray.letters) }
+  claim if @pass is :second { all_get_through(@flaws, :first, @feeder.items()) }
+  claim every shelf in @shelves { all_get_through(@flaws, :second, shelf) }
 
   // A report of a misplaced tray is only made as a tray is fed, and is never withdrawn.
   claim every method except [feed_tray] { @misplaced == old @misplaced }
@@ -284,7 +284,7 @@ pub fn Sorter.output(self) -> List<Letter> {
   claim if @misplaced.size == 0 { in_walking_order(result) }
 
   // It has no letter that's unreadable or jams.
-  claim can_get_through(@flaws, :second, result)
+  claim all_get_through(@flaws, :second, result)
 
   prove if @misplaced.size == 0 { in_walking_order(@shelves.flat_map(shelf => shelf)) } by {
     joined_shelves_are_in_order(@plan, @shelves)

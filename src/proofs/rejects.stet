@@ -56,13 +56,13 @@ pub spec fn have_true_reasons(flaws: Map<Size, Flaw>, rejects: [Reject]) -> Bool
   }
 }
 
-// Whether none of these letters is unreadable, or would have jammed by the end of this pass.
-pub spec fn can_get_through(flaws: Map<Size, Flaw>, pass: Pass, letters: [Letter]) -> Bool {
-  every letter in letters {
-    not is_unreadable(flaws, letter)
-      and not jams(flaws, :first, letter)
-      and not jams(flaws, pass, letter)
-  }
+// Whether a letter can be read, and won't have jammed by the end of this pass.
+pub spec fn gets_through(flaws: Map<Size, Flaw>, pass: Pass, letter: Letter) -> Bool {
+  not (is_unreadable(flaws, letter) or jams(flaws, :first, letter) or jams(flaws, pass, letter))
+}
+
+pub spec fn all_get_through(flaws: Map<Size, Flaw>, pass: Pass, letters: [Letter]) -> Bool {
+  every letter in letters { gets_through(flaws, pass, letter) }
 }
 
 // Whatever is ahead of it, a letter that doubles is diverted unless it's the last on the feeder.
