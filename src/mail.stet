@@ -56,6 +56,7 @@ pub fn Mail.set_flaw(edit self, id: Int, flaw: Flaw) {
 pub fn Mail.make_up(edit self, count: Size, stops: Size, seed: Int, flawed: Percent) {
   claim if succeeds { @letters.size == old @letters.size + count }
   claim every at in old @letters.size..@letters.size { @letters[at].stop < stops }
+  claim if fails { identical(self, old self) }
 
   if stops == 0 { fail Refusal.no_stops }
   @check_room(count)

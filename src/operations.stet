@@ -8,6 +8,7 @@ import ./sorter { Reject }
 // Returns the reply: a line for each thing that happened, and then OK.
 pub fn run(edit job: Job, operation: Operation) -> Text {
   claim job.continues(old job)
+  claim if fails { identical(job, old job) }
 
   if job.sorter.is_finished() and operation is not :rerun { fail Refusal.finished }
 
@@ -41,6 +42,8 @@ fn reject_line(reject: Reject) -> Text {
 }
 
 fn start(edit job: Job, edit events: Text) -> Text {
+  claim job.continues(old job)
+
   earlier = job.sorter.rejects.size
   halt = job.start()
   for reject in job.sorter.rejects[earlier..] { events.add(reject_line(reject)) }
@@ -56,9 +59,20 @@ fn start(edit job: Job, edit events: Text) -> Text {
 }
 
 fn sweep(edit job: Job, bins: [Size], edit events: Text) -> Text {
+  // Of several bins, none may be refused, since those before it would already have been swept.
+  proved require bins.size <= 1 or every j, bin in bins {
+    job.sorter.has_mail_in(bin) and every i in 0..j { bins[i] != bin }
+  }
+
+  claim job.continues(old job)
+  claim if fails { identical(job, old job) }
+
   if bins.is_empty() { fail Refusal.empty_bin }
 
-  for bin in bins {
+  for at, bin in bins {
+    invariant at > 0 or identical(job, old job)
+    invariant bins.size <= 1 or every later in at..bins.size { job.sorter.has_mail_in(bins[later]) }
+
     events.add(match job.sweep(bin) {
       :tray => reports.tray_line(job.sorter.rack[job.sorter.rack.size - 1])
       :shelf => "shelf bin {bin + 1} letters {job.sorter.shelves[bin].size}\n"
@@ -69,14 +83,26 @@ fn sweep(edit job: Job, bins: [Size], edit events: Text) -> Text {
 }
 
 fn feed(edit job: Job, trays: [Int], edit events: Text) -> Text {
+  claim job.continues(old job)
+  claim if fails { identical(job, old job) }
+
   // All the trays are checked first, so that a refusal feeds none of them.
   for at, number in trays {
+    invariant every j in 0..at {
+      job.sorter.can_feed(trays[j]) and every i in 0..j { trays[i] != trays[j] }
+    }
+
     _ = job.sorter.find_tray(number)
     if trays[..at].has(number) { fail Refusal.tray_named_twice(number) }
   }
 
   earlier = job.sorter.misplaced.size
-  for number in trays { job.feed_tray(number) }
+  for at, number in trays {
+    invariant every later in at..trays.size { job.sorter.can_feed(trays[later]) }
+
+    job.feed_tray(number)
+  }
+
   for misplaced in job.sorter.misplaced[earlier..] { events.add(reports.misplaced_line(misplaced)) }
   "feeder {job.sorter.feeder.size}"
 }

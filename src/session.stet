@@ -34,6 +34,9 @@ pub fn Session.new() -> Session { Session {} }
 
 // Returns the whole reply, whose last line begins with OK, or fails with a Refusal.
 pub fn Session.respond(edit self, line: [u8]) -> Text {
+  // A refused command changes nothing.
+  claim if fails { identical(self, old self) }
+
   match protocol.parse(line) {
     :load(load) => @load(load)
     :operate(operation) => @operate(operation)

@@ -187,11 +187,18 @@ pub fn Sorter.clear_jam(edit self) {
 
 pub fn Sorter.is_full(self, bin: Size) -> Bool { @bins[bin].size >= @capacity }
 
+pub spec fn Sorter.has_mail_in(self, bin: Size) -> Bool { bin < @bins.size and @bins[bin].size > 0 }
+
 pub fn Sorter.bins_with_mail(self) -> List<Size> {
   List.filled_by<Size>(@bins.size, bin => bin).filter(bin => not @bins[bin].is_empty())
 }
 
 pub fn Sorter.sweep(edit self, bin: Size) -> SweptTo {
+  claim succeeds == (old self).has_mail_in(bin)
+  claim every other: Size {
+    other == bin or @has_mail_in(other) == (old self).has_mail_in(other)
+  }
+
   if bin >= @bins.size { fail Refusal.no_such_bin }
   if @bins[bin].is_empty() { fail Refusal.empty_bin }
 
@@ -214,6 +221,10 @@ pub fn Sorter.try_second_pass(edit self) -> Bool {
   if @pass is :second or not @is_clear() { return false }
   @pass = :second
   true
+}
+
+pub spec fn Sorter.can_feed(self, number: Int) -> Bool {
+  @pass is :second and any tray in @rack { tray.number == number }
 }
 
 // Returns where a tray is on the rack, if it may be fed now.
@@ -246,6 +257,11 @@ pub fn Sorter.feed_tray(edit self, number: Int) {
     (old @rack).find_where(tray => tray.number == number) is some(at)
       and @rack == (old @rack).without(at)
       and @feeder.items() == (old @feeder).items() + (old @rack)[at].letters
+  }
+
+  claim succeeds == (old self).can_feed(number)
+  claim every other: Int {
+    if other != number and (old self).can_feed(other) { @can_feed(other) }
   }
 
   claim @rejects == old @rejects and @jam == old @jam
