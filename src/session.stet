@@ -1,14 +1,14 @@
 // One trainee's exercise. It carries out each command and words the reply, and never waits.
 import ./account
 import ./job { Job }
-import ./mail { Letter, Mail }
+import ./mail { Letter, Mail, in_walking_order }
 import ./operations
 import ./plan { BinCount, Capacity, Plan }
 import ./protocol { Load, Operation, Question }
 import ./refusal { Refusal }
 import ./reports
-import ./routes { Routes }
-import ./sorter { Sorter }
+import ./routes { Routes, Stop }
+import ./sorter { Sorter, all_get_through }
 
 pub type Session {
   routes: Routes = Routes.new(),
@@ -36,6 +36,38 @@ pub fn Session.new() -> Session { Session {} }
 pub fn Session.respond(edit self, line: [u8]) -> Text {
   // A refused command changes nothing.
   claim if fails { identical(self, old self) }
+
+  // Sorting begins exactly when there's mail, and the bins can tell the stops apart.
+  claim if protocol.parse(line) returns :operate(:start) and old @job is none {
+    succeeds == (@mail.letters.size > 0 and @routes.stops.size <= @bins * @bins)
+      and succeeds == (@job is not none)
+  }
+
+  // STOP adds its address to the end of the latest route.
+  claim if succeeds and protocol.parse(line) returns :load(:stop(address)) {
+    @routes.stops == old @routes.stops + [Stop { route: @routes.names.size - 1, address }]
+  }
+
+  // LETTER adds one letter, for the stop that has its address.
+  claim if succeeds and protocol.parse(line) returns :load(:letter(address)) {
+    @mail.letters.last() is some(letter)
+      and @mail.letters == old @mail.letters + [letter]
+      and @routes.stops[letter.stop].has_address(address)
+  }
+
+  // Only RESET takes away what was loaded, or changes it once sorting has begun.
+  claim if protocol.parse(line) returns command and command is not :reset {
+    (old @mail.letters).is_prefix_of(@mail.letters)
+      and (old @routes.stops).is_prefix_of(@routes.stops)
+      and if old @job is not none {
+        @job is not none and identical(@mail, old @mail) and identical(@routes, old @routes)
+      }
+  }
+
+  // RESULT is worded from the mail that finished_mail's claims describe.
+  claim if succeeds and protocol.parse(line) returns :ask(:result) {
+    result == reports.result(@routes, @finished_mail())
+  }
 
   match protocol.parse(line) {
     :load(load) => @load(load)
@@ -112,5 +144,31 @@ fn Session.answer(self, question: Question) -> Text {
 fn Session.plan(self) -> Plan { Plan(@bins, @routes.stops.size) }
 
 fn Session.finished_mail(self) -> List<Letter> {
+  claim succeeds == (@job is some(job) and job.sorter.is_finished())
+
+  // If this run had no misplaced tray, the routes come out one after another, each in its order.
+  claim if succeeds and @job is some(job) and job.sorter.misplaced.size == 0 {
+    in_walking_order(result) and every j in 0..result.size {
+      every i in 0..j {
+        @routes.stops[result[i].stop].route <= @routes.stops[result[j].stop].route
+      }
+    }
+  }
+
+  // Each letter that was loaded is here once or is rejected once, and never both.
+  claim if succeeds and @job is some(job) {
+    every letter in @mail.letters {
+      result.count_of(letter)
+          + (job.earlier_rejects + job.sorter.rejects).count(reject => reject.letter == letter)
+        == 1
+    }
+  }
+
+  // No carrier gets a letter that wasn't loaded, is unreadable or jams.
+  claim if succeeds {
+    all_get_through(@mail.flaws, :second, result)
+      and every letter in result { @mail.letters.has(letter) }
+  }
+
   (@job else fail Refusal.not_started).finished_mail()
 }
