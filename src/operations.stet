@@ -10,6 +10,13 @@ pub fn run(edit job: Job, operation: Operation) -> Text {
   claim job.continues(old job)
   claim if fails { identical(job, old job) }
 
+  // The trainee is told of each new report, and only FEED makes one.
+  claim if succeeds and operation is :feed(_) {
+    new_report_lines(old job, job).is_prefix_of(result.bytes)
+  }
+
+  claim operation is :feed(_) | :rerun or job.sorter.misplaced == old job.sorter.misplaced
+
   if job.sorter.is_finished() and operation is not :rerun { fail Refusal.finished }
 
   var events = ""
@@ -35,6 +42,13 @@ pub fn run(edit job: Job, operation: Operation) -> Text {
   }
 
   events + "OK {outcome}\n"
+}
+
+spec fn new_report_lines(earlier: Job, job: Job) -> [u8] {
+  known = min(earlier.sorter.misplaced.size, job.sorter.misplaced.size)
+  job.sorter.misplaced[known..].flat_map(
+    report => "misplaced tray {report.tray} ahead-of {report.due}\n".bytes
+  )
 }
 
 fn reject_line(reject: Reject) -> Text {
@@ -85,6 +99,15 @@ fn sweep(edit job: Job, bins: [Size], edit events: Text) -> Text {
 fn feed(edit job: Job, trays: [Int], edit events: Text) -> Text {
   claim job.continues(old job)
   claim if fails { identical(job, old job) }
+
+  claim if succeeds {
+    events.bytes == (old events).bytes + new_report_lines(old job, job)
+  }
+
+  // Any trays that are waiting can be fed, in any order.
+  claim succeeds == every j, number in trays {
+    (old job).sorter.can_feed(number) and every i in 0..j { trays[i] != number }
+  }
 
   // All the trays are checked first, so that a refusal feeds none of them.
   for at, number in trays {

@@ -139,11 +139,18 @@ pub fn Sorter.start(edit self) -> Halt {
   // The feeder only stops for the reason that it gives.
   claim match result {
     :out_of_mail => @feeder.size == 0
-    :bin_full(bin) => bin < @bins.size and @bins[bin].size == @capacity
+    :bin_full(bin) => bin < @bins.size
+      and @bins[bin].size == @capacity
+      and @feeder.first() is some(next)
+      and @plan.bin(@pass, next.stop) == bin
     :jam(letter) => @jam == letter
   }
 
+  claim terminates
+
   loop {
+    decreases @feeder.size
+
     if @feed_letter() is some(halt) { return halt }
   }
 }
