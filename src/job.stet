@@ -13,6 +13,7 @@ pub type Job {
   pub readonly reruns: Size = 0,
 }
   claim if @reruns == 0 { @kept.size == 0 }
+  claim every letter: Letter { @copies(letter) == 0 or letter.stop < @sorter.plan.stops }
 
   // During a rerun the sorter holds exactly the batch, and has no flaws that could hold any back.
   claim if @reruns > 0 { @sorter.flaws.size == 0 }
@@ -128,6 +129,8 @@ pub fn Job.rerun(edit self) {
   @earlier_rejects.extend(@sorter.rejects)
   @sorter = Sorter(@sorter.plan, @sorter.capacity, pulled.batch, Map())
   @kept = pulled.kept
-  @reruns += 1
+  @reruns = Size.of(@reruns + 1) else too_many_reruns()
   prove @is_rerunning(finished)
 }
+
+pub fn too_many_reruns() -> never { panic("a job has had 2^56 reruns") }

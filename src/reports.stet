@@ -8,6 +8,8 @@ import ./routes { Routes }
 import ./sorter { Misplaced, Tray }
 
 pub fn assignments(routes: Routes, plan: Plan) -> Text {
+  proved require plan.stops <= routes.stops.size
+
   var reply = ""
   for stop in 0..plan.stops {
     bins = "first-bin {plan.bin(:first, stop) + 1} second-bin {plan.bin(:second, stop) + 1}"
@@ -59,6 +61,8 @@ fn tally(sightings: [Sighting]) -> Text {
 }
 
 pub fn letters(routes: Routes, sightings: [Sighting]) -> Text {
+  proved require every sighting in sightings { sighting.letter.stop < routes.stops.size }
+
   var reply = ""
   for Sighting { letter, location } in sightings {
     at: Text = match location {
@@ -80,6 +84,8 @@ pub fn verdict(mail: [Letter]) -> Text { "letters {mail.size} batch {batch.pull(
 
 // The finished mail, in the order that it came out.
 pub fn result(routes: Routes, mail: [Letter]) -> Text {
+  proved require every letter in mail { letter.stop < routes.stops.size }
+
   var reply = ""
   for place, letter in mail { reply.add(place_line(routes, place, letter)) }
   reply + "OK {verdict(mail)}\n"
@@ -87,6 +93,8 @@ pub fn result(routes: Routes, mail: [Letter]) -> Text {
 
 // The lines of `result` for the letters that have to be run again.
 pub fn batch_to_rerun(routes: Routes, mail: [Letter]) -> Text {
+  proved require every letter in mail { letter.stop < routes.stops.size }
+
   var reply = ""
   for place, kept in batch.pull(mail).kept {
     if kept is none { reply.add(place_line(routes, place, mail[place])) }
@@ -96,5 +104,7 @@ pub fn batch_to_rerun(routes: Routes, mail: [Letter]) -> Text {
 }
 
 fn place_line(routes: Routes, place: Size, letter: Letter) -> Text {
+  proved require letter.stop < routes.stops.size
+
   "place {place + 1} letter {letter.id} {routes.describe(letter.stop)}\n"
 }

@@ -83,5 +83,7 @@ pub fn Routes.find_stop(self, address: Address) -> Size? {
 }
 
 pub fn Routes.describe(self, stop: Size) -> Text {
+  require stop < @stops.size
+
   "stop {stop + 1} route {@names[@stops[stop].route]} address {@stops[stop].address}"
 }

@@ -1,6 +1,6 @@
 // One trainee's exercise. It carries out each command and words the reply, and never waits.
 import ./account
-import ./job { Job }
+import ./job { Job, too_many_reruns }
 import ./mail { Letter, Mail, in_walking_order }
 import ./operations
 import ./plan { BinCount, Capacity, Plan }
@@ -34,6 +34,9 @@ pub fn Session.new() -> Session { Session {} }
 
 // Returns the whole reply, whose last line begins with OK, or fails with a Refusal.
 pub fn Session.respond(edit self, line: [u8]) -> Text {
+  // A panic would cost the trainee the exercise, and the other claims would say nothing of it.
+  claim never panics except [too_many_reruns]
+
   // A refused command changes nothing.
   claim if fails { identical(self, old self) }
 

@@ -75,6 +75,7 @@ pub type Sorter {
   }
 
   // Each letter is where the plan says.
+  claim every letter: Letter { @copies(letter) == 0 or letter.stop < @plan.stops }
   claim every b, bin in @bins { all_go_to(@plan, @pass, bin, b) }
   claim every tray in @rack { all_go_to(@plan, :first, tray.letters, tray.bin) }
   claim every b, shelf in @shelves { all_go_to(@plan, :second, shelf, b) }
@@ -192,7 +193,11 @@ pub fn Sorter.clear_jam(edit self) {
   @jam = none
 }
 
-pub fn Sorter.is_full(self, bin: Size) -> Bool { @bins[bin].size >= @capacity }
+pub fn Sorter.is_full(self, bin: Size) -> Bool {
+  require bin < @bins.size
+
+  @bins[bin].size >= @capacity
+}
 
 pub spec fn Sorter.has_mail_in(self, bin: Size) -> Bool { bin < @bins.size and @bins[bin].size > 0 }
 
