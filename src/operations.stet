@@ -46,9 +46,7 @@ pub fn run(edit job: Job, operation: Operation) -> Text {
 
 spec fn new_report_lines(earlier: Job, job: Job) -> [u8] {
   known = min(earlier.sorter.misplaced.size, job.sorter.misplaced.size)
-  job.sorter.misplaced[known..].flat_map(
-    report => "misplaced tray {report.tray} ahead-of {report.due}\n".bytes
-  )
+  reports.misplaced_text(job.sorter.misplaced[known..])
 }
 
 fn reject_line(reject: Reject) -> Text {
@@ -126,6 +124,6 @@ fn feed(edit job: Job, trays: [Int], edit events: Text) -> Text {
     job.feed_tray(number)
   }
 
-  for misplaced in job.sorter.misplaced[earlier..] { events.add(reports.misplaced_line(misplaced)) }
+  events.add(reports.misplaced_lines(job.sorter.misplaced[earlier..]))
   "feeder {job.sorter.feeder.size}"
 }

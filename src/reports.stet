@@ -23,8 +23,19 @@ pub fn tray_line(tray: Tray) -> Text {
   "tray {tray.number} bin {tray.bin + 1} letters {tray.letters.size}\n"
 }
 
-pub fn misplaced_line(misplaced: Misplaced) -> Text {
-  "misplaced tray {misplaced.tray} ahead-of {misplaced.due}\n"
+pub spec fn misplaced_text(reports: [Misplaced]) -> [u8] {
+  reports.flat_map(report => "misplaced tray {report.tray} ahead-of {report.due}\n".bytes)
+}
+
+pub fn misplaced_lines(reports: [Misplaced]) -> Text {
+  claim result.bytes == misplaced_text(reports)
+
+  var lines = ""
+  for report in reports {
+    lines.add("misplaced tray {report.tray} ahead-of {report.due}\n")
+  }
+
+  lines
 }
 
 // What's in the machine, and how many letters are in each kind of place.
@@ -38,7 +49,7 @@ pub fn status(job: Job) -> Text {
   }
 
   for tray in sorter.rack { reply.add(tray_line(tray)) }
-  for misplaced in sorter.misplaced { reply.add(misplaced_line(misplaced)) }
+  reply.add(misplaced_lines(sorter.misplaced))
 
   stage = if sorter.is_finished() { "finished" } else { "{sorter.pass.name}-pass" }
   reply + "OK {stage} reruns {job.reruns} {tally(account.find_letters(job))}\n"
