@@ -36,6 +36,25 @@ test "a line that's too long closes the connection" with scenarios {
   })
 }
 
+test "a line can have 1,024 bytes" with scenarios {
+  ending = each("\n", "\r\n")
+  with_server(() => {
+    expect send("a", "{"ROUTE north".pad_end(1_024)}{ending}") == "OK route north\n"
+  })
+}
+
+test "a line can come in pieces, but can't take a minute" with scenarios {
+  with_server(() => {
+    expect send("a", "ROUTE no") == ""
+    wait(55s)
+    expect send("a", "rth\n") == "OK route north\n"
+
+    expect send("a", "ROUTE so") == ""
+    wait(61s)
+    expect write_bytes("a", "", 1s).is_closed()
+  })
+}
+
 test "an exercise survives a break, but not an hour of silence" with scenarios {
   with_server(() => {
     expect send("a", "ROUTE north\n") == "OK route north\n"
@@ -54,5 +73,6 @@ test "a shutdown doesn't wait for an idle console" with scenarios {
     expect since.exit_codes() == [0]
     elapsed_ms = checkpoint().at - since.at
     expect elapsed_ms < 1000
+    expect send("a", "") == "BYE the server is stopping\n"
   })
 }

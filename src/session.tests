@@ -68,6 +68,20 @@ test "a setup has to be in range" {
   expect session.ask("SETUP {numbers}").starts_with("ERR usage SETUP")
 }
 
+test "the longest name and address, and the largest setup, are accepted" {
+  var session = Session.new()
+  (name, address) = ("é".repeat(16), "é".repeat(50))
+  expect session.ask("ROUTE {name}x").starts_with("ERR usage ")
+  expect session.ask("ROUTE {name}") == "OK route {name}"
+  expect session.ask("STOP {address}") == "OK stop 1 route {name} address {address}"
+  expect session.ask("SETUP 100 50000") == "OK bins 100 capacity 50000"
+}
+
+test "a line that isn't UTF-8 is no command" {
+  var session = session_with_stops(1)
+  expect session.respond(concat(["STOP ", [0xff]])) fails :unknown_command
+}
+
 test "a letter has to be for a stop" {
   var empty = Session.new()
   expect empty.ask("MAIL 3 1") == "ERR no-stops add a STOP first"
@@ -75,6 +89,14 @@ test "a letter has to be for a stop" {
   expect session.ask("LETTER 2 elm  st") == "OK letter 1 stop 2 route elm address 2 Elm St"
   expect session.ask("LETTER 4 Elm St").starts_with("ERR unknown-address")
   expect session.ask("MAIL 5 1") == "OK letters 6"
+}
+
+test "MAIL makes its letters from all the stops, its seed and its share of flaws" {
+  var session = session_with_stops(3), wanted = Mail.new()
+  session.tell(["MAIL 30 7 50", "MAIL 200 8"])
+  wanted.make_up(count: 30, stops: 3, seed: 7, flawed: 50)
+  wanted.make_up(count: 200, stops: 3, seed: 8, flawed: 0)
+  expect session.mail == wanted
 }
 
 test "mail that would go over the quota is refused whole" {
@@ -186,6 +208,7 @@ test "a FEED that names a wrong tray feeds none" {
   session.tell(["START", "SWEEP"])
   expect session.ask("FEED 1 3") == "ERR no-such-tray tray 3 isn't on the rack"
   expect session.ask("FEED 1 2 1") == "ERR duplicate tray 1 can only be fed once"
+  expect session.ask(each("FEED", "FEED 1 two")) == "ERR usage FEED tray [tray ...]"
   expect session.ask("FEED 1 2") == "OK feeder 2"
 }
 
@@ -217,6 +240,23 @@ test "a letter can't be doubled if there's none behind it" {
   var session = session_with_mail(9, [1])
   expect session.ask("FLAW 1 double1") == "OK letter 1 flaw double1"
   expect session.ask("START") == "OK feeder-empty"
+}
+
+test "a tray's last letter doubles with the next tray's first, if that's on the feeder" {
+  var together = session_with_mail(9, [1, 2])
+  together.tell(["FLAW 1 double2", "START", "SWEEP", "FEED 1"])
+  var apart = copy together
+  expect apart.ask("START") == "OK feeder-empty"
+
+  together.play("""
+    > FEED 2
+    OK feeder 2
+    > START
+    rejected letter 1 doubled
+    rejected letter 2 doubled
+    finished letters 0 batch 0
+    OK feeder-empty
+    """)
 }
 
 test "a jam holds up the feeder and the end of the pass until it's cleared" {
