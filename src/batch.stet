@@ -44,9 +44,7 @@ pub fn pull(mail: [Letter]) -> Pulled {
   claim result.batch == at_gaps(result.kept, mail)
 
   wanted = mail.map(letter => letter.stop).sorted()
-  prove if in_walking_order(mail) { mail.map(letter => letter.stop) == wanted } by {
-    only_one_order(mail.map(letter => letter.stop), wanted)
-  }
+  prove if in_walking_order(mail) { mail.map(letter => letter.stop) == wanted }
 
   var kept = List<Letter?>(), batch = List<Letter>()
   for place, letter in mail {
