@@ -4,6 +4,7 @@
 - **What is "the smallest batch for running again"?** A sorter can't slip a letter in between two others. So I take it that letters are pulled from the finished mail, run through both passes, and put back into the gaps that they left. The batch is then the letters that stand where another stop's letter belongs. Filing strays by hand could move fewer, and rerunning whole trays would move more.
 - **Do trainees share a machine?** I take it that they don't. Each connection has its own, which ends with it, and nothing is saved.
 - **Should a misplaced tray stop the machine?** It's reported and then run, so that the trainee sees what it does to the mail.
+- **Should a letter that's marked to double be diverted when it's the last on the feeder?** I take it that a double needs two letters, so it's sorted as usual, and rule 7 doesn't cover it. A trainee who runs each tray by itself can therefore get fewer rejects than one who feeds them all at once.
 
 ## Rules that must always hold
 1. If I feed the trays back in order, each route's letters come out in exact delivery order.

@@ -87,13 +87,22 @@ A command is one line of UTF-8, of up to 1,024 bytes. Its reply ends with a line
 | `RESET`, `HELP` | Begins an empty exercise, or lists the commands. |
 
 ## What's proved
-These hold for any mail, and whatever the trainee does at the machine.
-- If no tray is misplaced, the letters of a run come out in order of their stops' numbers.
-- The machine records a tray as misplaced exactly when it's fed while one from a lower bin is waiting.
-- No letter is lost or copied, in a run or when a batch is pulled and put back. At the end each is in the finished mail or among the rejects, and the search behind `LETTERS` finds each as often as it was loaded.
-- A plan is refused exactly when it has more stops than bins × bins, and no two stops get the same pair of bins.
-- If the batch comes back in order, putting it into its gaps puts all the mail in order. No letter of the batch could have kept its place.
-- No bin holds more than its capacity, and the reason that the feeder gives for stopping is true.
-- Mail that has no flaws is never rejected or jammed.
+These hold for any mail, and whatever the console sends. They're numbered as the rules in NOTES.md are.
 
-The rest is only tested: that stops are numbered in the order of their routes and addresses find the right one, which letters a flaw diverts, that a rerun sends the batch through the machine and back, which tray a report names, parsing, the wording and totals of replies, and connections. One test has a trainee fumble at random, and another runs the largest exercise on the built server. It's checked at run time that a rerun returns a letter for each gap.
+1. If a run has no misplaced tray, the routes come out one after another, each in the order that its stops were loaded. `LETTER` gives a letter the stop that has its address. Which spellings count as the same address is only tested.
+2. The exercise always holds exactly the letters that were loaded, through any reruns. At the end each is in the finished mail or among the rejects, once. The search behind `LETTERS` and `STATUS` finds each once. The place that it gives for a letter, and the totals, are only tested.
+3. The first `START` is accepted exactly when there's mail and there are at most bins × bins stops. No two stops get the same pair of bins.
+4. A tray is recorded as misplaced exactly when it's fed while one from a lower bin is waiting. The report names that tray and a waiting one from the lowest bin, and `FEED`'s reply begins with a line for each new report. Which of that bin's trays it names is only tested.
+5. Finished mail can be rerun exactly when it's out of order, and then just its batch is fed. The rerun fills every gap, and if it has no misplaced tray, all the mail is then in order. No letter of the batch could have kept its place.
+6. No bin holds more than the capacity that was set up. The feeder always stops, and the reason that it gives is true: a bin that stops it is full, and is the one for the next letter's stop.
+7. The machine rejects exactly the letters that are unreadable, jam or double, and the one behind each double, and each reject's reason is true. A letter only doubles if another is behind it on the feeder. No reject, and no letter that's unreadable or jams, is in the finished mail, even after a rerun.
+
+It's also proved that a refused command changes nothing, and that no command panics, short of running out of memory or time, or a 2^56th rerun.
+
+## What's only tested
+The proofs begin once a line has been parsed, and end before the reply is worded, but for the lines about misplaced trays. Beside what's named above, they leave out parsing, the wording of replies, what `SETUP` and `FLAW` store, how `MAIL` chooses its letters, that each command at the machine works the bins or trays that it names, the quotas, and connections.
+
+- src/console.tests sends commands at random, and compares every reply with a plain model that shares no code with the program. The model has every command but `MAIL` and `HELP`.
+- src/trainee.tests fumbles at random, and checks from the replies that one careful rerun still mends the order.
+- src/main.tests tries connections on a simulated network.
+- test/run.stet runs a class of consoles and the largest exercise on the built server.
