@@ -97,10 +97,10 @@ These hold for any mail, and whatever the console sends. They're numbered as the
 6. No bin holds more than the capacity that was set up. The feeder always stops, and the reason that it gives is true: a bin that stops it is full, and is the one for the next letter's stop.
 7. The machine rejects exactly the letters that are unreadable, jam or double, and the one behind each double, and each reject's reason is true. A letter only doubles if another is behind it on the feeder. No reject, and no letter that's unreadable or jams, is in the finished mail, even after a rerun.
 
-It's also proved that a refused command changes nothing, and that no command panics, short of running out of memory or time, or a 2^56th rerun.
+It's also proved that the machine accepts just the commands that it's ready for, that a refused command changes nothing, and that no command panics, short of running out of memory or time, or a 2^56th rerun.
 
 ## What's only tested
-The proofs begin once a line has been parsed, and end before the reply is worded, but for the lines about misplaced trays. Beside what's named above, they leave out parsing, the wording of replies, what `SETUP` and `FLAW` store, how `MAIL` chooses its letters, that each command at the machine works the bins or trays that it names, the quotas, and connections.
+The proofs begin once a line has been parsed, and end before the reply is worded, but for the lines about misplaced trays. Beside what's named above, they leave out parsing, the wording of replies, what `SETUP` and `FLAW` store, how `MAIL` chooses its letters, that `SWEEP` and `FEED` move only what they name and in that order, the quotas, and connections.
 
 - src/console.tests sends commands at random, and compares every reply with a plain model that shares no code with the program. The model has every command but `MAIL` and `HELP`.
 - src/trainee.tests fumbles at random, and checks from the replies that one careful rerun still mends the order.

@@ -1,5 +1,6 @@
 // What the trainee does at the machine, and what the machine says about it.
 import ./job { Job }
+import ./mail { in_walking_order }
 import ./protocol { Operation }
 import ./refusal { Refusal }
 import ./reports
@@ -9,6 +10,28 @@ import ./sorter { Reject }
 pub fn run(edit job: Job, operation: Operation) -> Text {
   claim job.continues(old job)
   claim if fails { identical(job, old job) }
+
+  // Whatever the machine is ready for is accepted, and nothing else is.
+  claim succeeds == match operation {
+    :start => not (old job).sorter.is_finished()
+    :sweep(bin) => (old job).sorter.has_mail_in(bin)
+    :sweep_all => any bin in (old job).sorter.bins { bin.size > 0 }
+    :feed(trays) => not (old job).sorter.is_finished() and can_feed_all(old job, trays)
+    :clear => (old job).sorter.jam is not none
+    :rerun => (old job).finished_mail() returns finished and not in_walking_order(finished)
+  }
+
+  // What's accepted is done.
+  claim if succeeds {
+    match operation {
+      :start => job.sorter.has_cause_to_stop()
+      :sweep(bin) => not job.sorter.has_mail_in(bin)
+      :sweep_all => every bin: Size { not job.sorter.has_mail_in(bin) }
+      :feed(trays) => every number in trays { not job.sorter.can_feed(number) }
+      :clear => job.sorter.jam is none
+      :rerun => job.reruns == old job.reruns + 1
+    }
+  }
 
   // The trainee is told of each new report, and only FEED makes one.
   claim if succeeds and operation is :feed(_) {
@@ -44,6 +67,12 @@ pub fn run(edit job: Job, operation: Operation) -> Text {
   events + "OK {outcome}\n"
 }
 
+spec fn can_feed_all(job: Job, trays: [Int]) -> Bool {
+  every j, number in trays {
+    job.sorter.can_feed(number) and every i in 0..j { trays[i] != number }
+  }
+}
+
 spec fn new_report_lines(earlier: Job, job: Job) -> [u8] {
   known = min(earlier.sorter.misplaced.size, job.sorter.misplaced.size)
   reports.misplaced_text(job.sorter.misplaced[known..])
@@ -55,6 +84,7 @@ fn reject_line(reject: Reject) -> Text {
 
 fn start(edit job: Job, edit events: Text) -> Text {
   claim job.continues(old job)
+  claim job.sorter.has_cause_to_stop()
 
   earlier = job.sorter.rejects.size
   halt = job.start()
@@ -78,12 +108,22 @@ fn sweep(edit job: Job, bins: [Size], edit events: Text) -> Text {
 
   claim job.continues(old job)
   claim if fails { identical(job, old job) }
+  claim succeeds == (bins.size > 0 and (old job).sorter.has_mail_in(bins[0]))
+  claim if succeeds {
+    every bin: Size {
+      job.sorter.has_mail_in(bin) == ((old job).sorter.has_mail_in(bin) and not bins.has(bin))
+    }
+  }
 
   if bins.is_empty() { fail Refusal.empty_bin }
 
   for at, bin in bins {
     invariant at > 0 or identical(job, old job)
-    invariant bins.size <= 1 or every later in at..bins.size { job.sorter.has_mail_in(bins[later]) }
+    invariant at == 0 or (old job).sorter.has_mail_in(bins[0])
+    invariant every other: Size {
+      job.sorter.has_mail_in(other)
+        == ((old job).sorter.has_mail_in(other) and not bins[..at].has(other))
+    }
 
     events.add(match job.sweep(bin) {
       :tray => reports.tray_line(job.sorter.rack[job.sorter.rack.size - 1])
@@ -102,9 +142,11 @@ fn feed(edit job: Job, trays: [Int], edit events: Text) -> Text {
     events.bytes == (old events).bytes + new_report_lines(old job, job)
   }
 
-  // Any trays that are waiting can be fed, in any order.
-  claim succeeds == every j, number in trays {
-    (old job).sorter.can_feed(number) and every i in 0..j { trays[i] != number }
+  claim succeeds == can_feed_all(old job, trays)
+  claim if succeeds {
+    every number: Int {
+      job.sorter.can_feed(number) == ((old job).sorter.can_feed(number) and not trays.has(number))
+    }
   }
 
   // All the trays are checked first, so that a refusal feeds none of them.

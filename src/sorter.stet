@@ -135,6 +135,10 @@ pub fn Sorter.new(
   }
 }
 
+pub spec fn Sorter.has_cause_to_stop(self) -> Bool {
+  @feeder.size == 0 or @jam is not none or any bin in @bins { bin.size == @capacity }
+}
+
 // Runs the feeder until something stops it.
 pub fn Sorter.start(edit self) -> Halt {
   // The feeder only stops for the reason that it gives.
