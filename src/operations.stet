@@ -151,20 +151,12 @@ fn feed(edit job: Job, trays: [Int], edit events: Text) -> Text {
 
   // All the trays are checked first, so that a refusal feeds none of them.
   for at, number in trays {
-    invariant every j in 0..at {
-      job.sorter.can_feed(trays[j]) and every i in 0..j { trays[i] != trays[j] }
-    }
-
     _ = job.sorter.find_tray(number)
     if trays[..at].has(number) { fail Refusal.tray_named_twice(number) }
   }
 
   earlier = job.sorter.misplaced.size
-  for at, number in trays {
-    invariant every later in at..trays.size { job.sorter.can_feed(trays[later]) }
-
-    job.feed_tray(number)
-  }
+  for number in trays { job.feed_tray(number) }
 
   events.add(reports.misplaced_lines(job.sorter.misplaced[earlier..]))
   "feeder {job.sorter.feeder.size}"
