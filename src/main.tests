@@ -29,6 +29,12 @@ test "a stranger's first line closes the connection, but a later slip doesn't" w
   })
 }
 
+test "a line of spaces of any kind is blank" with scenarios {
+  with_server(() => {
+    expect send("a", " \t\u{a0}\u{3000}\nROUTE a\n\u{a0}\n") == "OK route a\n"
+  })
+}
+
 test "a line that's too long closes the connection" with scenarios {
   with_server(() => {
     reply = write_bytes("a", "STOP {"x".repeat(1_020)}\n", 1s)

@@ -20,6 +20,26 @@ test "a route or an address can't be given twice, however it's capitalized" {
   expect session.ask("STOP 2 éGLISE") == "ERR duplicate that address is already a stop"
 }
 
+// These come with text that's pasted from a web page, or typed on a Japanese keyboard.
+fn each_space() -> Text { each<Text>("\t", "\u{a0}", "\u{202f}", "\u{3000}") }
+
+test "an address is the same stop, whatever kind of space it's typed with" {
+  var session = session_with_stops(1)
+  space = each_space()
+  for address in ["1{space}Elm St", "1 {space}Elm{space}{space}St{space}"] {
+    expect session.ask("STOP {address}") == "ERR duplicate that address is already a stop"
+    expect session.ask("LETTER{space}{address}").ends_with(" stop 1 route elm address 1 Elm St")
+  }
+}
+
+test "no kind of space makes a name or an address, or joins two words into one" {
+  var session = session_with_stops(1)
+  space = each_space()
+  for line in ["STOP {space}", "ROUTE {space}", "ROUTE oak{space}lane"] {
+    expect session.ask(line).starts_with("ERR usage ")
+  }
+}
+
 test "a malformed command is answered with its usage" {
   var session = Session.new()
   expect session.ask(each("ROUTE", "ROUTE a b"))
