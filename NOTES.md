@@ -17,8 +17,8 @@
 
 ## Other rules
 - All the routes share one plan, and come out one after another in the order that they were loaded. A letter that's among another route's mail is out of place.
-- Commands, route names and addresses ignore case and extra spaces. An address can be a stop only once, on any route.
-- A route's name is one word of up to 32 bytes, and an address has up to 100. Neither may have control characters.
+- Commands, route names and addresses ignore case and extra spaces. Any kind of white space counts as a space, such as a tab or a no-break space. An address can be a stop only once, on any route.
+- A route's name is one word of up to 32 bytes, and an address has up to 100. Neither may have control characters, other than white space.
 - A letter for an address that isn't a stop is refused as it's loaded, and gets no number.
 - A letter has at most one flaw, and the last one that's given counts.
 - A doubled letter takes the next one on the feeder with it, whatever that one's flaw. If none is behind it, it's sorted as usual.

@@ -1,4 +1,5 @@
 // Parses a line into a command. README.md lists the commands.
+import unicode
 import ./mail { Flaw, Percent }
 import ./plan { BinCount, Capacity }
 import ./refusal { Refusal }
@@ -48,8 +49,10 @@ table Verb | usage: Str {
 
 pub fn usages() -> List<Text> { Verb.all.map(verb => copy verb.usage) }
 
+pub fn is_blank(line: [u8]) -> Bool { line.utf8() is some(text) and unicode.trim(text).is_empty() }
+
 pub fn parse(line: [u8]) -> Command {
-  words = (line.utf8() else fail Refusal.unknown_command).words().list()
+  words = unicode.words(line.utf8() else fail Refusal.unknown_command)
   first = words.first() else fail Refusal.unknown_command
   verb = Verb.from_name(first.lower_ascii()) else fail Refusal.unknown_command
   parse_arguments(verb, words[1..]) else fail Refusal.usage(verb.usage)

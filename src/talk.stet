@@ -2,6 +2,7 @@
 import net
 import tasks
 import server/listener
+import ./protocol
 import ./session { Session }
 
 const max_line_size = 1_024
@@ -20,7 +21,7 @@ pub fn handle_connection(edit connection: listener.Connection) {
   loop {
     connection.mark_idle()  // A shutdown doesn't wait for a connection that is between requests.
     line = connection.read_line(max_line_size)
-    if line.trim().is_empty() { continue }
+    if protocol.is_blank(line) { continue }
 
     reply = session.respond(line) catch refusal {
       // A client that begins this way may be speaking another protocol. Later on it's a typing
