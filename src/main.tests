@@ -42,6 +42,20 @@ test "a line that's too long closes the connection" with scenarios {
   })
 }
 
+test "a FEED that's too long is refused, and its trays can still be fed" with scenarios {
+  with_server(() => {
+    sweeps = "START\nSWEEP\n".repeat(300)
+    first_pass = send("a", "SETUP 2 1\nROUTE a\nSTOP 1 Elm St\nMAIL 300 1\n{sweeps}")
+    expect first_pass.contains("second-pass trays 300\n")
+
+    trays = List.filled_by(300, at => "{at + 1}")
+    expect send("a", "FEED {trays.join(" ")}\n")
+      == "ERR too-long a line can have at most 1024 bytes\n"
+    expect send("a", "FEED {trays[..150].join(" ")}\n") == "OK feeder 150\n"
+    expect send("a", "FEED {trays[150..].join(" ")}\n") == "OK feeder 300\n"
+  })
+}
+
 test "a line can have 1,024 bytes" with scenarios {
   ending = each("\n", "\r\n")
   with_server(() => {
