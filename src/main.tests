@@ -56,6 +56,24 @@ test "a FEED that's too long is refused, and its trays can still be fed" with sc
   })
 }
 
+type Repeats = Int where 0 <= it <= 3_000
+
+// Nothing that begins in these ways can be accepted before START. The line ends with a command, in
+// case its end is taken for a line of its own.
+test "no bad line costs a trainee the exercise" (filler: List<u8>, repeats: Repeats)
+    with scenarios {
+  var line = copy each("?", "FEED ", "GET / HTTP/1.1 ").bytes
+  for _ in 0..repeats { line += filler.filter(byte => byte != '\n') }
+  line.extend(" RESET\n")
+
+  with_server(() => {
+    _ = send("a", "ROUTE a\nSTOP 1 Elm St\nMAIL 3 1\n")
+    reply = write_bytes("a", line, 1s).bytes().utf8_lossy()
+    expect reply.starts_with("ERR ") and reply.count("\n") == 1
+    expect send("a", "STATUS\n") == "OK loading stops 1 letters 3\n"
+  })
+}
+
 test "a line can have 1,024 bytes" with scenarios {
   ending = each("\n", "\r\n")
   with_server(() => {
