@@ -29,4 +29,4 @@
 - Trays from the same bin can go back in any order. A tray that's been fed can't be taken back.
 - A misplaced tray that happened to leave the mail in order gives an empty batch, and RERUN is then refused.
 - A rerun has no flaws. Its trays are numbered from 1 again, and STATUS lists only its own misplaced trays.
-- Blank lines are ignored. A connection is closed if its first line isn't a command, if a line is too long or takes a minute to arrive, or after an hour of silence.
+- Blank lines are ignored. A connection is closed if its first line isn't a command or is too long, if a line takes a minute to arrive, or after an hour of silence.

@@ -59,7 +59,7 @@ After `RERUN`, `START`, `SWEEP`, `FEED 1 2`, `START` and `SWEEP`, the mail is ri
     OK letters 3 batch 0
 
 ## Commands
-A command is one line of UTF-8, of up to 1,024 bytes. Its reply ends with a line that begins with `OK`, or is the one line `ERR code explanation`, and then nothing has changed. `BYE reason` means that the server is closing the connection.
+A command is one line of UTF-8, of up to 1,024 bytes, so hundreds of trays take several `FEED`s. Its reply ends with a line that begins with `OK`, or is the one line `ERR code explanation`, and then nothing has changed. `BYE reason` means that the server is closing the connection.
 
 | Before the first START | |
 |-|-|

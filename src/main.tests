@@ -35,7 +35,7 @@ test "a line of spaces of any kind is blank" with scenarios {
   })
 }
 
-test "a line that's too long closes the connection" with scenarios {
+test "a first line that's too long closes the connection" with scenarios {
   with_server(() => {
     reply = write_bytes("a", "STOP {"x".repeat(1_020)}\n", 1s)
     expect reply.bytes() == "BYE a line can have at most 1024 bytes\n" and reply.is_closed()
@@ -89,6 +89,16 @@ test "a line can come in pieces, but can't take a minute" with scenarios {
 
     expect send("a", "ROUTE so") == ""
     wait(61s)
+    expect write_bytes("a", "", 1s).is_closed()
+  })
+}
+
+test "a line that's too long can't take a minute either" with scenarios {
+  with_server(() => {
+    expect send("a", "ROUTE north\n{"x".repeat(2_000)}") == "OK route north\n"
+    wait(40s)
+    expect send("a", "x".repeat(2_000)) == ""
+    wait(21s)
     expect write_bytes("a", "", 1s).is_closed()
   })
 }

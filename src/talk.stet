@@ -3,6 +3,7 @@ import net
 import tasks
 import server/listener
 import ./protocol
+import ./refusal { Refusal }
 import ./session { Session }
 
 const max_line_size = 1_024
@@ -16,16 +17,22 @@ pub const options: listener.Options = listener.Options {
   limits: tasks.Limits { cpu: :per_slice(10s), memory: 64 << 20 },
 }
 
+// A client whose first line isn't a command may be speaking another protocol, and is sent away.
+// Later on such a line is a mistake, which shouldn't cost the trainee the exercise.
 pub fn handle_connection(edit connection: listener.Connection) {
   var session = Session.new(), has_sent_command = false
   loop {
     connection.mark_idle()  // A shutdown doesn't wait for a connection that is between requests.
-    line = connection.read_line(max_line_size)
+    line = connection.read_line(max_line_size) catch :too_long {
+      if not has_sent_command { fail listener.EndReason.too_long }
+      connection.skip_line()
+      connection.send(Refusal.too_long(max_line_size).reply())
+      continue
+    }
+
     if protocol.is_blank(line) { continue }
 
     reply = session.respond(line) catch refusal {
-      // A client that begins this way may be speaking another protocol. Later on it's a typing
-      // mistake, which shouldn't cost the trainee the exercise.
       if refusal is :unknown_command and not has_sent_command {
         return connection.send(refusal.reply())
       }
