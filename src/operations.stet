@@ -33,6 +33,9 @@ pub fn run(edit job: Job, operation: Operation) -> Text {
     }
   }
 
+  // The trainee is never left waiting for a pass to begin or end.
+  claim if succeeds { job.sorter.is_finished() or has_work_left(job) }
+
   // The trainee is told of each new report, and only FEED makes one.
   claim if succeeds and operation is :feed(_) {
     new_report_lines(old job, job).is_prefix_of(result.bytes)
@@ -65,6 +68,14 @@ pub fn run(edit job: Job, operation: Operation) -> Text {
   }
 
   events + "OK {outcome}\n"
+}
+
+// Whether there's a letter to run, a jam to clear, a bin to sweep or a tray that can be fed.
+spec fn has_work_left(job: Job) -> Bool {
+  job.sorter.feeder.size > 0
+    or job.sorter.jam is not none
+    or (any bin in job.sorter.bins { bin.size > 0 })
+    or any tray in job.sorter.rack { job.sorter.can_feed(tray.number) }
 }
 
 spec fn can_feed_all(job: Job, trays: [Int]) -> Bool {

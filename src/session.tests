@@ -307,6 +307,19 @@ test "a jam holds up the feeder and the end of the pass until it's cleared" {
     """)
 }
 
+test "clearing a jam can end the first pass" {
+  var session = session_with_mail(9, [1, 2])
+  session.tell(["FLAW 2 jam1", "START", "SWEEP"])
+  session.play("""
+    > CLEAR
+    rejected letter 2 jammed
+    second-pass trays 1
+    OK cleared
+    > FEED 1
+    OK feeder 1
+    """)
+}
+
 test "a flaw needs a letter and a kind" {
   var session = session_with_mail(9, [1])
   expect session.ask(each("FLAW 0 jam1", "FLAW 2 jam1")).starts_with("ERR no-such-letter ")
