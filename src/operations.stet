@@ -11,27 +11,9 @@ pub fn run(edit job: Job, operation: Operation) -> Text {
   claim job.continues(old job)
   claim if fails { identical(job, old job) }
 
-  // Whatever the machine is ready for is accepted, and nothing else is.
-  claim succeeds == match operation {
-    :start => not (old job).sorter.is_finished()
-    :sweep(bin) => (old job).sorter.has_mail_in(bin)
-    :sweep_all => any bin in (old job).sorter.bins { bin.size > 0 }
-    :feed(trays) => not (old job).sorter.is_finished() and can_feed_all(old job, trays)
-    :clear => (old job).sorter.jam is not none
-    :rerun => (old job).finished_mail() returns finished and not in_walking_order(finished)
-  }
-
-  // What's accepted is done.
-  claim if succeeds {
-    match operation {
-      :start => job.sorter.has_cause_to_stop()
-      :sweep(bin) => not job.sorter.has_mail_in(bin)
-      :sweep_all => every bin: Size { not job.sorter.has_mail_in(bin) }
-      :feed(trays) => every number in trays { not job.sorter.can_feed(number) }
-      :clear => job.sorter.jam is none
-      :rerun => job.reruns == old job.reruns + 1
-    }
-  }
+  // Whatever the machine is ready for is accepted and done, and nothing else is.
+  claim succeeds == is_ready_for(old job, operation)
+  claim if succeeds { has_carried_out(old job, job, operation) }
 
   // The trainee is never left waiting for a pass to begin or end.
   claim if succeeds { job.sorter.is_finished() or has_work_left(job) }
@@ -70,6 +52,28 @@ pub fn run(edit job: Job, operation: Operation) -> Text {
   events + "OK {outcome}\n"
 }
 
+pub spec fn is_ready_for(job: Job, operation: Operation) -> Bool {
+  match operation {
+    :start => not job.sorter.is_finished()
+    :sweep(bin) => job.sorter.has_mail_in(bin)
+    :sweep_all => any bin in job.sorter.bins { bin.size > 0 }
+    :feed(trays) => not job.sorter.is_finished() and can_feed_all(job, trays)
+    :clear => job.sorter.jam is not none
+    :rerun => job.finished_mail() returns finished and not in_walking_order(finished)
+  }
+}
+
+pub spec fn has_carried_out(earlier: Job, job: Job, operation: Operation) -> Bool {
+  match operation {
+    :start => job.sorter.has_cause_to_stop()
+    :sweep(bin) => not job.sorter.has_mail_in(bin)
+    :sweep_all => every bin: Size { not job.sorter.has_mail_in(bin) }
+    :feed(trays) => every number in trays { not job.sorter.can_feed(number) }
+    :clear => job.sorter.jam is none
+    :rerun => job.reruns == earlier.reruns + 1
+  }
+}
+
 // Whether there's a letter to run, a jam to clear, a bin to sweep or a tray that can be fed.
 spec fn has_work_left(job: Job) -> Bool {
   job.sorter.feeder.size > 0
@@ -84,7 +88,7 @@ spec fn can_feed_all(job: Job, trays: [Int]) -> Bool {
   }
 }
 
-spec fn new_report_lines(earlier: Job, job: Job) -> [u8] {
+pub spec fn new_report_lines(earlier: Job, job: Job) -> [u8] {
   known = min(earlier.sorter.misplaced.size, job.sorter.misplaced.size)
   reports.misplaced_text(job.sorter.misplaced[known..])
 }

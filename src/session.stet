@@ -46,6 +46,19 @@ pub fn Session.respond(edit self, line: [u8]) -> Text {
       and succeeds == (@job is not none)
   }
 
+  // From then on, whatever the machine is ready for is accepted and done, and nothing else is.
+  claim if protocol.parse(line) returns :operate(operation) and old @job is some(earlier) {
+    succeeds == operations.is_ready_for(earlier, operation)
+      and if succeeds and @job is some(job) { operations.has_carried_out(earlier, job, operation) }
+  }
+
+  // The console is told of each tray that FEED finds misplaced.
+  claim if succeeds and protocol.parse(line) returns :operate(:feed(_)) {
+    old @job is some(earlier)
+      and @job is some(job)
+      and operations.new_report_lines(earlier, job).is_prefix_of(result.bytes)
+  }
+
   // STOP adds its address to the end of the latest route.
   claim if succeeds and protocol.parse(line) returns :load(:stop(address)) {
     @routes.stops == old @routes.stops + [Stop { route: @routes.names.size - 1, address }]
