@@ -5,6 +5,11 @@
 - **Do trainees share a machine?** I take it that they don't. Each connection has its own, which ends with it, and nothing is saved.
 - **Should a misplaced tray stop the machine?** It's reported and then run, so that the trainee sees what it does to the mail.
 - **Should a letter that's marked to double be diverted when it's the last on the feeder?** I take it that a double needs two letters, so it's sorted as usual, and rule 7 doesn't cover it. A trainee who runs each tray by itself can therefore get fewer rejects than one who feeds them all at once.
+- **Which tray is to blame when one is fed late?** I take it that it's each tray that went ahead of it. So `FEED 2 3 4 1` reports trays 2, 3 and 4 as ahead of 1. The alternative is one report, that tray 1 is late.
+- **May a console send a whole load before it reads any reply?** I take it that it reads as it goes. Otherwise a load of a few megabytes, such as 50,000 `LETTER`s with long addresses, stalls once the network's buffers are full, and is cut off a minute later. Allowing it would take roughly 25 MB more for each console, so fewer would fit.
+- **Do consoles send each key as it's typed?** I take it that they send whole lines. With one that doesn't, a trainee who takes a minute over a line loses the exercise.
+- **Might a console begin with a byte order mark,** as some Windows programs do? I take it that none does. Its first line isn't a command, so it's disconnected.
+- **Can strangers reach the server?** I take it that they can't. There's one sorter for about each 96 MB of memory, and anyone who sends a line an hour keeps one, so a single client on the same network could take them all.
 
 ## Rules that must always hold
 1. If I feed the trays back in order, each route's letters come out in exact delivery order.
@@ -29,4 +34,4 @@
 - Trays from the same bin can go back in any order. A tray that's been fed can't be taken back.
 - A misplaced tray that happened to leave the mail in order gives an empty batch, and RERUN is then refused.
 - A rerun has no flaws. Its trays are numbered from 1 again, and STATUS lists only its own misplaced trays.
-- Blank lines are ignored. A connection is closed if its first line isn't a command or is too long, if a line takes a minute to arrive, or after an hour of silence.
+- Blank lines are ignored. A connection is closed if its first line isn't a command or is too long, if a line takes a minute to arrive, if a long reply goes unread for a minute, or after an hour of silence.
