@@ -83,6 +83,7 @@ A command is one line of UTF-8, of up to 1,024 bytes, so hundreds of trays take 
 | `PLAN` | Lists each stop's two bins, or says that there are too many stops. |
 | `STATUS` | Lists the bins, waiting trays and misplaced trays, and counts the letters in each kind of place. |
 | `LETTERS` | Says where each letter is. |
+| `REJECTS` | Lists the rejects by letter number, each with its latest reason: `unreadable`, `doubled` or `jammed`. |
 | `RESULT`, `BATCH` | Once both passes are over, lists the mail as it came out, or just the letters to run again. |
 | `RESET`, `HELP` | Begins an empty exercise, or lists the commands. |
 

@@ -19,6 +19,7 @@ fn line_for(command: Command) -> Text {
     :plan => "PLAN"
     :status => "STATUS"
     :letters => "LETTERS"
+    :rejects => "REJECTS"
     :result => "RESULT"
     :batch => "BATCH"
     :reset => "RESET"
@@ -49,7 +50,7 @@ fn Comparison.compare(edit self, command: Command) -> Text {
 fn Comparison.send(edit self, command: Command) {
   reply = @compare(command)
   @transcript.add("> {line_for(command)}\n{reply}")
-  for question in [Command.status, :letters, :result, :batch] { _ = @compare(question) }
+  for question in [Command.status, :letters, :rejects, :result, :batch] { _ = @compare(question) }
 }
 
 const flaws: List<Text> = ["unreadable", "double1", "double2", "jam1", "jam2"]

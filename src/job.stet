@@ -69,6 +69,8 @@ pub fn Job.sweep(edit self, bin: Size) -> SweptTo { @sorter.sweep(bin) }
 pub fn Job.try_second_pass(edit self) -> Bool { @sorter.try_second_pass() }
 pub fn Job.feed_tray(edit self, number: Int) { @sorter.feed_tray(number) }
 
+pub fn Job.rejects(self) -> List<Reject> { @earlier_rejects + @sorter.rejects }
+
 // The mail as it would go to the carriers.
 pub fn Job.finished_mail(self) -> List<Letter> {
   claim fails == not @sorter.is_finished()

@@ -9,7 +9,17 @@ pub type Load =
   | flaw(id: Int, kind: Text)
 
 pub type Work = start | sweep(Int) | sweep_all | clear | feed(List<Int>) | rerun
-pub type Command = load(Load) | work(Work) | plan | status | letters | result | batch | reset
+
+pub type Command =
+  | load(Load)
+  | work(Work)
+  | plan
+  | status
+  | letters
+  | rejects
+  | result
+  | batch
+  | reset
 
 // The word after ERR.
 pub data Refused { code: Text }
@@ -17,7 +27,7 @@ pub data Refused { code: Text }
 data Stop { route: Text, address: Text }
 
 // Everything is numbered from 1, as a console sees it. `at` is the word that LETTERS gives.
-data Piece { id: Int, stop: Int, flaw: Text = "", at: Text = "feeder" }
+pub data Piece { id: Int, stop: Int, flaw: Text = "", at: Text = "feeder" }
 pub data Tray { number: Int, bin: Int }
 
 pub type Model {
@@ -47,6 +57,7 @@ pub fn Model.respond(edit self, command: Command) -> List<Text> {
     :plan => @plan()
     :status => @status()
     :letters => @letters()
+    :rejects => @list_rejects()
     :result => @places(only_strays: false)
     :batch => @places(only_strays: true)
     :reset => {
@@ -120,6 +131,17 @@ fn Model.letters(self) -> List<Text> {
   pieces = @all_pieces().sorted_by(piece => piece.id)
   pieces.map(piece => "letter {piece.id} at {piece.at} {@describe(piece.stop)}")
     + ["OK letters {pieces.size}"]
+}
+
+// By letter number.
+pub fn Model.rejects(self) -> List<Piece> {
+  @pieces.filter(piece => piece.at.starts_with("reject-")).sorted_by(piece => piece.id)
+}
+
+fn Model.list_rejects(self) -> List<Text> {
+  @rejects()
+      .map(piece => "letter {piece.id} {piece.at.trim_prefix("reject-")} {@describe(piece.stop)}")
+    + ["OK rejects {@count("reject")}"]
 }
 
 fn Model.all_pieces(self) -> List<Piece> { @pieces + @kept.filter_map(place => place) }

@@ -24,7 +24,7 @@ pub type Operation =
   | clear
   | rerun
 
-pub type Question = plan | status | letters | result | batch | help
+pub type Question = plan | status | letters | rejects | result | batch | help
 
 table Verb | usage: Str {
   route    | "ROUTE name (one word, up to 32 bytes)"
@@ -40,6 +40,7 @@ table Verb | usage: Str {
   clear    | "CLEAR"
   status   | "STATUS"
   letters  | "LETTERS"
+  rejects  | "REJECTS"
   result   | "RESULT"
   batch    | "BATCH"
   rerun    | "RERUN"
@@ -79,6 +80,7 @@ fn parse_arguments(verb: Verb, arguments: [Str]) -> Command? {
     (:plan, []) => :ask(:plan)
     (:status, []) => :ask(:status)
     (:letters, []) => :ask(:letters)
+    (:rejects, []) => :ask(:rejects)
     (:result, []) => :ask(:result)
     (:batch, []) => :ask(:batch)
     (:help, []) => :ask(:help)

@@ -5,7 +5,7 @@ import ./job { Job }
 import ./mail { Letter }
 import ./plan { Plan }
 import ./routes { Routes }
-import ./sorter { Misplaced, Tray }
+import ./sorter { Misplaced, Reject, Tray }
 
 pub fn assignments(routes: Routes, plan: Plan) -> Text {
   proved require plan.stops <= routes.stops.size
@@ -89,6 +89,17 @@ pub fn letters(routes: Routes, sightings: [Sighting]) -> Text {
   }
 
   reply + "OK letters {sightings.size}\n"
+}
+
+pub fn rejects(routes: Routes, current: [Reject]) -> Text {
+  proved require every reject in current { reject.letter.stop < routes.stops.size }
+
+  var reply = ""
+  for Reject { letter, mishap } in current.sorted_by(reject => reject.letter.id) {
+    reply.add("letter {letter.id} {mishap.name} {routes.describe(letter.stop)}\n")
+  }
+
+  reply + "OK rejects {current.size}\n"
 }
 
 pub fn verdict(mail: [Letter]) -> Text { "letters {mail.size} batch {batch.pull(mail).batch.size}" }

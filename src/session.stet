@@ -151,6 +151,7 @@ fn Session.answer(self, question: Question) -> Text {
       some(job) => account.find_letters(job)
       none => account.all_at(@mail.letters, :feeder)
     })
+    :rejects => reports.rejects(@routes, @job.map(job => job.rejects()) else [])
     :result => reports.result(@routes, @finished_mail())
     :batch => reports.batch_to_rerun(@routes, @finished_mail())
     :help => protocol.usages().map(usage => "usage {usage}\n").join("") + "OK\n"

@@ -421,6 +421,22 @@ test "the status recalls misplaced trays, and counts kept letters and rejects du
     """)
 }
 
+test "REJECTS lists the rejects by letter number at any time, and not a letter that's still jammed" {
+  var session = session_with_mail(9, [1, 2, 3, 4])
+  session.tell(["FLAW 1 jam2", "FLAW 4 unreadable"])
+  expect session.ask("REJECTS") == "OK rejects 0"
+  session.tell(["START", "SWEEP", "FEED 2 1", "START"])
+  expect session.ask("REJECTS").ends_with("OK rejects 1")
+
+  session.tell(["CLEAR", "START", "SWEEP"])
+  session.play("""
+    > REJECTS
+    letter 1 jammed stop 1 route elm address 1 Elm St
+    letter 4 unreadable stop 4 route elm address 4 Elm St
+    OK rejects 2
+    """)
+}
+
 test "HELP lists the commands" {
   var session = Session.new()
   help = session.ask("help")
