@@ -78,6 +78,10 @@ A command is one line of UTF-8, of up to 1,024 bytes, so hundreds of trays take 
 | `FEED tray [tray ...]` | Puts trays on the feeder for pass 2, and reports those that are misplaced. |
 | `RERUN` | Puts the batch on the feeder for two more passes, after which it goes back into the gaps that it left. |
 
+| With the rejects | |
+|-|-|
+| `REFEED letter [letter ...]` | Puts doubled or jammed rejects at the back of the feeder. It's too late once the second pass has begun, and in a rerun. |
+
 | Any time | |
 |-|-|
 | `PLAN` | Lists each stop's two bins, or says that there are too many stops. |

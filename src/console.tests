@@ -3,6 +3,8 @@ import random { Rng }
 import ./model { Command, Load, Model, Work }
 import ./session { Session }
 
+fn spaced(numbers: [Int]) -> Text { numbers.map(number => "{number}").join(" ") }
+
 fn line_for(command: Command) -> Text {
   match command {
     :load(:setup(bins, capacity)) => "SETUP {bins} {capacity}"
@@ -14,8 +16,9 @@ fn line_for(command: Command) -> Text {
     :work(:sweep(bin)) => "SWEEP {bin}"
     :work(:sweep_all) => "SWEEP"
     :work(:clear) => "CLEAR"
-    :work(:feed(trays)) => "FEED {trays.map(tray => "{tray}").join(" ")}"
+    :work(:feed(trays)) => "FEED {spaced(trays)}"
     :work(:rerun) => "RERUN"
+    :refeed(ids) => "REFEED {spaced(ids)}"
     :plan => "PLAN"
     :status => "STATUS"
     :letters => "LETTERS"
@@ -71,13 +74,15 @@ fn random_load(edit rng: Rng, houses: Size) -> Load {
   }
 }
 
-// Some of the waiting trays in any order, now and then with one that's repeated or isn't there.
-fn random_trays(edit rng: Rng, model: Model) -> List<Int> {
-  var trays = model.rack.map(tray => tray.number)
-  rng.shuffle(edit trays)
-  trays.truncate(1 + rng.below(6))
-  if trays.is_empty() or rng.below(4) == 0 { trays.insert(rng.below(trays.size + 1), rng.below(6)) }
-  trays
+// Some of these numbers in any order, now and then with one that's repeated or isn't there.
+fn random_numbers(edit rng: Rng, take numbers: List<Int>) -> List<Int> {
+  rng.shuffle(edit numbers)
+  numbers.truncate(1 + rng.below(6))
+  if numbers.is_empty() or rng.below(4) == 0 {
+    numbers.insert(rng.below(numbers.size + 1), rng.below(6))
+  }
+
+  numbers
 }
 
 fn random_work(edit rng: Rng, model: Model) -> Work {
@@ -86,15 +91,20 @@ fn random_work(edit rng: Rng, model: Model) -> Work {
     4..=6 => :sweep_all
     7 => :sweep(1 + rng.below(5))
     8..=9 => :clear
-    10..=11 => :feed(random_trays(edit rng, model))
+    10..=11 => :feed(random_numbers(edit rng, model.rack.map(tray => tray.number)))
     else => :rerun
   }
+}
+
+fn random_recovery(edit rng: Rng, model: Model) -> Command {
+  :refeed(random_numbers(edit rng, model.rejects().map(piece => piece.id)))
 }
 
 // Returns the commands and their replies.
 fn compare_exercise(seed: Int) -> Text {
   var rng = random.new(seed), comparison = Comparison {}
   houses = 2 + rng.below(10)
+  eagerness = rng.below(4)
   for _ in 0..rng.below(80) { comparison.send(:load(random_load(edit rng, houses))) }
   for _ in 0..100 {
     comparison.send(match rng.below(20) {
@@ -102,6 +112,11 @@ fn compare_exercise(seed: Int) -> Text {
       1 => :plan
       else => :work(random_work(edit rng, comparison.model))
     })
+
+    // The first pass is short, so a trainee who's eager gets several tries in it.
+    for _ in 0..eagerness {
+      if rng.below(4) == 0 { comparison.send(random_recovery(edit rng, comparison.model)) }
+    }
   }
 
   comparison.send(:reset)
@@ -134,6 +149,9 @@ test "the random exercises meet every kind of event and refusal" {
     "ERR unfinished",
     "ERR finished",
     "ERR in-order",
+    "ERR too-late",
+    "ERR not-reject",
+    "ERR wrong-kind",
     "unreadable\nrejected",
     "doubled\n",
     "jammed\n",
@@ -144,10 +162,12 @@ test "the random exercises meet every kind of event and refusal" {
   expect wanted.filter(text => not transcripts.any(transcript => transcript.contains(text))) == []
   expect transcripts.any(transcript => transcript.count("RERUN\nOK") >= 2)
 
-  feeds = transcripts.join("")
-    .split_text("> ")
-    .filter(exchange => exchange.starts_with("FEED"))
-    .map(exchange => copy exchange)
+  exchanges = transcripts.join("").split_text("> ").map(exchange => copy exchange)
+  feeds = exchanges.filter(exchange => exchange.starts_with("FEED"))
   expect feeds.any(exchange => exchange.count("misplaced") >= 2)
   expect feeds.any(exchange => exchange.contains("ERR duplicate"))
+
+  for (verb, reply) in [("REFEED", "\nOK"), ("REFEED", "ERR duplicate")] {
+    expect exchanges.any(exchange => exchange.starts_with(verb) and exchange.contains(reply))
+  }
 }

@@ -2,7 +2,9 @@
 import ./batch
 import ./mail { Letter, Mail, in_walking_order }
 import ./refusal { Refusal }
-import ./sorter { Halt, Reject, Sorter, SweptTo, all_get_through, gets_through, have_true_reasons }
+import ./sorter {
+  Halt, Reject, Sorter, SweptTo, all_get_through, find_reject, gets_through, have_true_reasons,
+}
 
 pub type Job {
   pub readonly sorter: Sorter,
@@ -46,7 +48,7 @@ pub spec fn Job.is_sorting(self, loaded: Mail) -> Bool {
     } else {
       every letter: Letter {
         if @sorter.copies(letter) + @kept.count_of(letter) > 0 {
-          gets_through(loaded.flaws, :second, letter)
+          gets_through(loaded.flaws, @sorter.cured, :second, letter)
         }
       }
     }
@@ -71,6 +73,25 @@ pub fn Job.feed_tray(edit self, number: Int) { @sorter.feed_tray(number) }
 
 pub fn Job.rejects(self) -> List<Reject> { @earlier_rejects + @sorter.rejects }
 
+// Puts doubled or jammed rejects at the back of the feeder.
+pub fn Job.refeed(edit self, ids: [Int]) {
+  @check_first_pass()
+
+  // All the letters are checked first, so that a refusal feeds none of them.
+  for at, id in ids {
+    reject = @sorter.rejects[find_reject(@sorter.rejects, id)]
+    if ids[..at].has(id) { fail Refusal.letter_named_twice(id) }
+    if reject.mishap is :unreadable { fail Refusal.needs_keying(id) }
+  }
+
+  for id in ids { @sorter.send_back(id) }
+}
+
+// A reject that went back any later would miss a pass, or have no gap to go into.
+fn Job.check_first_pass(self) {
+  if @reruns > 0 or @sorter.pass is :second { fail Refusal.too_late }
+}
+
 // The mail as it would go to the carriers.
 pub fn Job.finished_mail(self) -> List<Letter> {
   claim fails == not @sorter.is_finished()
@@ -87,9 +108,11 @@ pub fn Job.finished_mail(self) -> List<Letter> {
     }
   }
 
-  // No rerun lets in a letter that's unreadable or jams.
+  // No rerun lets in a letter that's still unreadable or jams.
   claim every loaded: Mail {
-    if succeeds and @is_sorting(loaded) { all_get_through(loaded.flaws, :second, result) }
+    if succeeds and @is_sorting(loaded) {
+      all_get_through(loaded.flaws, @sorter.cured, :second, result)
+    }
   }
 
   if not @sorter.is_finished() { fail Refusal.unfinished }
@@ -110,8 +133,8 @@ pub fn Job.finished_mail(self) -> List<Letter> {
   mended
 }
 
-// Puts the batch on the feeder for two more passes. Its letters have been through both without a
-// mishap, so they have no flaws this time, and every gap will be filled.
+// Puts the batch on the feeder for two more passes. Its letters have each got through both, so
+// they have no flaws this time, and every gap will be filled.
 pub fn Job.rerun(edit self) {
   claim every letter: Letter { @copies(letter) == (old self).copies(letter) }
 
@@ -129,7 +152,7 @@ pub fn Job.rerun(edit self) {
   if pulled.batch.is_empty() { fail Refusal.in_order }
 
   @earlier_rejects.extend(@sorter.rejects)
-  @sorter = Sorter(@sorter.plan, @sorter.capacity, pulled.batch, Map())
+  @sorter = Sorter(@sorter.plan, @sorter.capacity, pulled.batch, Map(), @sorter.cured)
   @kept = pulled.kept
   @reruns = Size.of(@reruns + 1) else too_many_reruns()
   prove @is_rerunning(finished)

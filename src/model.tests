@@ -13,6 +13,7 @@ pub type Work = start | sweep(Int) | sweep_all | clear | feed(List<Int>) | rerun
 pub type Command =
   | load(Load)
   | work(Work)
+  | refeed(List<Int>)
   | plan
   | status
   | letters
@@ -27,7 +28,14 @@ pub data Refused { code: Text }
 data Stop { route: Text, address: Text }
 
 // Everything is numbered from 1, as a console sees it. `at` is the word that LETTERS gives.
-pub data Piece { id: Int, stop: Int, flaw: Text = "", at: Text = "feeder" }
+pub data Piece {
+  id: Int,
+  stop: Int,
+  flaw: Text = "",
+  at: Text = "feeder",
+  was_carried_off: Bool = false,
+}
+
 pub data Tray { number: Int, bin: Int }
 
 pub type Model {
@@ -54,6 +62,7 @@ pub fn Model.respond(edit self, command: Command) -> List<Text> {
   match command {
     :load(load) => [@load(load)]
     :work(work) => @work(work)
+    :refeed(ids) => [@refeed(ids)]
     :plan => @plan()
     :status => @status()
     :letters => @letters()
@@ -203,7 +212,7 @@ fn Model.start(edit self, edit lines: List<Text>) -> Text {
     } else if next.flaw == "jam{@pass}" {
       @move([next], "jam")
     } else if next.flaw == "double{@pass}" and feeder.size >= 2 {
-      @reject(feeder[..2], "doubled", edit lines)
+      @reject([next, Piece { ..feeder[1], was_carried_off: true }], "doubled", edit lines)
     } else {
       (first, second) = @bin_pairs()[next.stop - 1]
       bin = if @pass == 1 { first } else { second }
@@ -222,6 +231,38 @@ fn Model.clear(edit self, edit lines: List<Text>) -> Text {
   refuse_if(@count("jam") == 0, "no-jam")
   @reject(@pile("jam"), "jammed", edit lines)
   "cleared"
+}
+
+// The rejects with these numbers, each of which has to be in one of these places.
+fn Model.named_rejects(self, ids: [Int], places: [Str]) -> List<Piece> {
+  var named = List<Piece>()
+  for id in ids {
+    piece = @rejects().first_where(piece => piece.id == id) else fail Refused { code: "not-reject" }
+    refuse_if(named.has(piece), "duplicate")
+    refuse_if(not places.has(piece.at), "wrong-kind")
+    named.push(piece)
+  }
+
+  named
+}
+
+fn Model.check_first_pass(self) {
+  refuse_if(@pass == 0, "not-started")
+  refuse_if(@pass == 2 or @reruns > 0, "too-late")
+}
+
+fn Model.send_back(edit self, pieces: [Piece]) -> Text {
+  for piece in pieces {
+    flaw: Text = if piece.was_carried_off { piece.flaw } else { "" }
+    @move([Piece { id: piece.id, stop: piece.stop, flaw }], "feeder")
+  }
+
+  "OK feeder {@count("feeder")}"
+}
+
+fn Model.refeed(edit self, ids: [Int]) -> Text {
+  @check_first_pass()
+  @send_back(@named_rejects(ids, ["reject-doubled", "reject-jammed"]))
 }
 
 fn Model.sweep(edit self, bins: [Int], edit lines: List<Text>) -> Text {

@@ -5,7 +5,7 @@ import ./plan { BinCount, Capacity }
 import ./refusal { Refusal }
 import ./routes { Address, RouteName }
 
-pub type Command = load(Load) | operate(Operation) | ask(Question) | reset
+pub type Command = load(Load) | operate(Operation) | recover(Recovery) | ask(Question) | reset
 
 // These are only allowed before the feeder is first started.
 pub type Load =
@@ -24,6 +24,9 @@ pub type Operation =
   | clear
   | rerun
 
+// These name rejects by their letter numbers.
+pub type Recovery = refeed(ids: List<Int>)
+
 pub type Question = plan | status | letters | rejects | result | batch | help
 
 table Verb | usage: Str {
@@ -38,6 +41,7 @@ table Verb | usage: Str {
   sweep    | "SWEEP [bin]"
   feed     | "FEED tray [tray ...]"
   clear    | "CLEAR"
+  refeed   | "REFEED letter [letter ...]"
   status   | "STATUS"
   letters  | "LETTERS"
   rejects  | "REJECTS"
@@ -74,9 +78,10 @@ fn parse_arguments(verb: Verb, arguments: [Str]) -> Command? {
     (:start, []) => :operate(:start)
     (:sweep, []) => :operate(:sweep_all)
     (:sweep, [bin]) => :operate(:sweep(try Size.of((try parse_number(bin)) - 1)))
-    (:feed, [_, ..]) => :operate(:feed(try parse_trays(arguments)))
+    (:feed, [_, ..]) => :operate(:feed(try parse_numbers(arguments)))
     (:clear, []) => :operate(:clear)
     (:rerun, []) => :operate(:rerun)
+    (:refeed, [_, ..]) => :recover(:refeed(try parse_numbers(arguments)))
     (:plan, []) => :ask(:plan)
     (:status, []) => :ask(:status)
     (:letters, []) => :ask(:letters)
@@ -99,8 +104,8 @@ fn parse_mail(count: Str, seed: Str, flawed: Str) -> Load? {
   )
 }
 
-fn parse_trays(words: [Str]) -> List<Int>? {
-  var trays = List<Int>()
-  for word in words { trays.push(try parse_number(word)) }
-  trays
+fn parse_numbers(words: [Str]) -> List<Int>? {
+  var numbers = List<Int>()
+  for word in words { numbers.push(try parse_number(word)) }
+  numbers
 }

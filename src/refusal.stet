@@ -24,6 +24,10 @@ pub type Refusal =
   | unfinished
   | finished
   | in_order
+  | too_late
+  | not_reject(Int)
+  | letter_named_twice(Int)
+  | needs_keying(Int)
 
 // The word after ERR is for the console, and the rest is for the trainee.
 pub fn Refusal.reply(self) -> Text {
@@ -52,6 +56,11 @@ pub fn Refusal.reply(self) -> Text {
     :unfinished => "unfinished both passes have to be run and swept first"
     :finished => "finished both passes are over"
     :in_order => "in-order there's nothing to run again"
+    :too_late =>
+      "too-late a reject would spoil the order after the first pass, so FILE it at the end"
+    :not_reject(id) => "not-reject letter {id} isn't among the rejects"
+    :letter_named_twice(id) => "duplicate letter {id} can only be named once"
+    :needs_keying(id) => "wrong-kind letter {id} is unreadable, so KEY its address"
   }
 
   "ERR {explanation}\n"

@@ -95,7 +95,7 @@ pub fn rejects(routes: Routes, current: [Reject]) -> Text {
   proved require every reject in current { reject.letter.stop < routes.stops.size }
 
   var reply = ""
-  for Reject { letter, mishap } in current.sorted_by(reject => reject.letter.id) {
+  for Reject { letter, mishap, .. } in current.sorted_by(reject => reject.letter.id) {
     reply.add("letter {letter.id} {mishap.name} {routes.describe(letter.stop)}\n")
   }
 

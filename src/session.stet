@@ -4,7 +4,8 @@ import ./job { Job, too_many_reruns }
 import ./mail { Letter, Mail, in_walking_order }
 import ./operations
 import ./plan { BinCount, Capacity, Plan }
-import ./protocol { Load, Operation, Question }
+import ./protocol { Load, Operation, Question, Recovery }
+import ./recovery
 import ./refusal { Refusal }
 import ./reports
 import ./routes { Routes, Stop }
@@ -88,6 +89,7 @@ pub fn Session.respond(edit self, line: [u8]) -> Text {
   match protocol.parse(line) {
     :load(load) => @load(load)
     :operate(operation) => @operate(operation)
+    :recover(action) => @recover(action)
     :ask(question) => @answer(question)
     :reset => {
       self = Session.new()
@@ -140,6 +142,11 @@ fn Session.operate(edit self, operation: Operation) -> Text {
   operations.run(edit job, operation)
 }
 
+fn Session.recover(edit self, action: Recovery) -> Text {
+  edit job = @job else fail Refusal.not_started
+  recovery.run(edit job, action)
+}
+
 fn Session.answer(self, question: Question) -> Text {
   match question {
     :plan => reports.assignments(@routes, @plan())
@@ -181,9 +188,10 @@ fn Session.finished_mail(self) -> List<Letter> {
     }
   }
 
-  // No carrier gets a letter that wasn't loaded, is unreadable or jams.
+  // No carrier gets a letter that wasn't loaded, or that's still unreadable or jams.
   claim if succeeds {
-    all_get_through(@mail.flaws, :second, result)
+    @job is some(job)
+      and all_get_through(@mail.flaws, job.sorter.cured, :second, result)
       and every letter in result { @mail.letters.has(letter) }
   }
 

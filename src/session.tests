@@ -442,3 +442,108 @@ test "HELP lists the commands" {
   help = session.ask("help")
   expect help.contains("\nusage FEED tray [tray ...]\n") and help.ends_with("\nOK")
 }
+
+// Two bins of this capacity, the stops A, B and C, and letters for C, B, A and B.
+fn session_with_flaws(flaws: [Str], capacity: Int = 9) -> Session {
+  var session = Session.new()
+  session.tell(["SETUP 2 {capacity}", "ROUTE elm", "STOP A", "STOP B", "STOP C"])
+  session.tell(["LETTER C", "LETTER B", "LETTER A", "LETTER B"])
+  for flaw in flaws { session.tell(["FLAW {flaw}"]) }
+  session
+}
+
+fn Session.finish(edit self) { @tell(["START", "SWEEP", "FEED 1 2", "START", "SWEEP"]) }
+
+// The word after ERR.
+fn Session.refusal(edit self, line: Str) -> Text {
+  reply = @ask(line)
+  expect reply.starts_with("ERR ")
+  reply.words().list()[1]
+}
+
+// The letters that RESULT lists.
+fn Session.finished_ids(edit self) -> List<Int> {
+  @ask("RESULT")
+    .lines()
+    .filter(line => line.starts_with("place "))
+    .map(line => line.words().list()[3].to_int() else panic("no number"))
+}
+
+test "both letters of a double are refed, in the order named" {
+  var session = session_with_flaws([])
+  expect session.ask("REJECTS") == "OK rejects 0"
+  expect session.refusal("REFEED 1") == "not-started"
+  session.tell(["FLAW 1 double1", "START"])
+  session.play("""
+    > REJECTS
+    letter 1 doubled stop 3 route elm address C
+    letter 2 doubled stop 2 route elm address B
+    OK rejects 2
+    > REFEED 2 1
+    OK feeder 2
+    """)
+  session.finish()
+  expect session.finished_ids() == [3, 4, 2, 1]
+  expect session.ask("RESULT").ends_with("\nOK letters 4 batch 0")
+}
+
+test "a jammed letter is refed once it's cleared, and a refused REFEED feeds none" {
+  var session = session_with_flaws(["1 jam1"])
+  expect session.ask("START") == "OK jam letter 1 feeder 3"
+  expect session.refusal("REFEED 1") == "not-reject"
+  session.tell(["CLEAR"])
+  expect session.refusal("REFEED 1 1") == "duplicate"
+  expect session.refusal("REFEED 1 9") == "not-reject"
+  session.play("""
+    > REFEED 1
+    OK feeder 4
+    > START
+    OK feeder-empty
+    > REJECTS
+    OK rejects 0
+    """)
+}
+
+test "REFEED's letters are checked in the order named" {
+  var session = session_with_flaws(["1 unreadable"])
+  session.tell(["START"])
+  expect session.refusal(each("REFEED 1 9", "REFEED 1 1")) == "wrong-kind"
+  expect session.refusal(each("REFEED 9 1", "REFEED 0 0")) == "not-reject"
+  expect session.refusal(each("REFEED", "REFEED 1 two")) == "usage"
+}
+
+test "a letter that was carried off keeps its own flaw, even if that's to double" {
+  var session = session_with_flaws(["1 double1", "2 double1"])
+  session.tell(["START", "REFEED 2 1"])
+  session.play("""
+    > START
+    rejected letter 2 doubled
+    rejected letter 1 doubled
+    OK feeder-empty
+    > REFEED 1 2
+    OK feeder 2
+    > START
+    OK feeder-empty
+    """)
+}
+
+test "a letter can be refed while a jam or a full bin has stopped the feeder" {
+  var jammed = session_with_flaws(["1 double1", "3 jam1"])
+  expect jammed.ask("START").ends_with("OK jam letter 3 feeder 1")
+  expect jammed.ask("REFEED 1") == "OK feeder 2"
+
+  var full = session_with_flaws(["1 jam1"], capacity: 1)
+  full.tell(["START", "CLEAR"])
+  expect full.ask("START").ends_with("OK bin-full bin 2 feeder 1")
+  expect full.ask("REFEED 1") == "OK feeder 2"
+}
+
+test "it's too late to refeed in the second pass, after it, and in a rerun" {
+  var session = session_with_flaws(["4 jam1"])
+  session.tell(["START", "CLEAR", "SWEEP"])
+  expect session.refusal(each("REFEED 4", "REFEED 9")) == "too-late"
+  session.tell(["FEED 2 1", "START", "SWEEP"])
+  expect session.refusal("REFEED 4") == "too-late"
+  session.tell(["RERUN"])
+  expect session.refusal("REFEED 4") == "too-late"
+}

@@ -8,8 +8,12 @@ import ./refusal { Refusal }
 // A bin's contents from the first pass. Trays are numbered from 1, as they're swept.
 pub data Tray { number: Size, bin: Size, letters: List<Letter> }
 
-// A letter that has left the machine, to be sorted by hand.
-pub data Reject { letter: Letter, mishap: Mishap }
+// A letter that the machine has diverted.
+pub data Reject {
+  letter: Letter,
+  mishap: Mishap,
+  carried_by: Size? = none,  // The id of the double that took it, if its own flaw wasn't the cause.
+}
 
 // A tray that was fed while one from a lower bin was still due. Both are trays' numbers.
 pub data Misplaced { tray: Size, due: Size }
@@ -24,6 +28,7 @@ pub type Sorter {
   pub readonly plan: Plan,
   pub readonly capacity: Capacity,
   pub readonly flaws: Map<Size, Flaw>,
+  pub readonly cured: Set<Size>,  // The ids of the letters that have lost their flaws.
   pub readonly pass: Pass = :first,
   pub readonly feeder: Deque<Letter>,
   pub readonly jam: Letter? = none,
@@ -46,21 +51,22 @@ pub type Sorter {
   // Letters without flaws are never held back.
   claim if @flaws.size == 0 { @jam is none and @rejects.size == 0 }
   claim every method { identical(@flaws, old @flaws) }
+  claim every method except [send_back] { identical(@cured, old @cured) }
 
   // The order of the letters on the feeder decides exactly which are rejected, and why. Stopping
   // for a jam or a full bin makes no difference.
-  claim every method except [feed_tray] { @rejects_due() == (old self).rejects_due() }
+  claim every method except [feed_tray, send_back] { @rejects_due() == (old self).rejects_due() }
 
-  // A reject's reason is true, and it stays a reject.
+  // A reject's reason is true, and it stays a reject until it's sent back.
   claim have_true_reasons(@flaws, @rejects)
   claim if @jam is some(letter) { jams(@flaws, @pass, letter) }
-  claim every method { (old @rejects).is_prefix_of(@rejects) }
+  claim every method except [send_back] { (old @rejects).is_prefix_of(@rejects) }
 
-  // A letter that's unreadable or jams never gets past the feeder.
-  claim every bin in @bins { all_get_through(@flaws, @pass, bin) }
-  claim every tray in @rack { all_get_through(@flaws, :first, tray.letters) }
-  claim if @pass is :second { all_get_through(@flaws, :first, @feeder.items()) }
-  claim every shelf in @shelves { all_get_through(@flaws, :second, shelf) }
+  // A letter that's unreadable or jams never gets past the feeder until it's cured.
+  claim every bin in @bins { all_get_through(@flaws, @cured, @pass, bin) }
+  claim every tray in @rack { all_get_through(@flaws, @cured, :first, tray.letters) }
+  claim if @pass is :second { all_get_through(@flaws, @cured, :first, @feeder.items()) }
+  claim every shelf in @shelves { all_get_through(@flaws, @cured, :second, shelf) }
 
   // A report of a misplaced tray is only made as a tray is fed, and is never withdrawn.
   claim every method except [feed_tray] { @misplaced == old @misplaced }
@@ -120,15 +126,18 @@ pub fn Sorter.new(
   capacity: Capacity,
   letters: [Letter],
   flaws: Map<Size, Flaw>,
+  take cured: Set<Size> = Set(),
 ) -> Sorter {
   require every letter in letters { letter.stop < plan.stops }
   claim every letter: Letter { result.copies(letter) == letters.count_of(letter) }
-  claim identical(result.flaws, flaws) and result.misplaced.size == 0
+  claim identical(result.flaws, flaws) and identical(result.cured, old cured)
+  claim result.misplaced.size == 0
 
   Sorter {
     plan,
     capacity,
     flaws,
+    cured,
     feeder: Deque.of(copy letters),
     bins: List.filled(plan.bins, List<Letter>()),
     shelves: List.filled(plan.bins, List<Letter>()),
@@ -171,7 +180,7 @@ fn Sorter.feed_letter(edit self) -> Halt? {
     // It drags the next letter in with it. If there's none, it goes through alone and is sorted.
     some(:doubled) if @feeder.size > 1 => {
       @rejects.push(Reject { letter, mishap: :doubled })
-      @rejects.push(Reject { letter: @feeder[1], mishap: :doubled })
+      @rejects.push(Reject { letter: @feeder[1], mishap: :doubled, carried_by: letter.id })
       @feeder.pop_front()
     }
     some(:doubled) | none => {
@@ -187,14 +196,28 @@ fn Sorter.feed_letter(edit self) -> Halt? {
 
 fn Sorter.mishap(self, letter: Letter) -> Mishap? {
   flaw = try @flaws.get(letter.id)
-  if flaw.pass == @pass { flaw.mishap } else { none }
+  if flaw.pass == @pass and not @cured.has(letter.id) { flaw.mishap } else { none }
 }
 
-// The letter is too crumpled to feed again, so it joins the rejects.
+// The letter joins the rejects.
 pub fn Sorter.clear_jam(edit self) {
   letter = @jam else fail Refusal.no_jam
   @rejects.push(Reject { letter, mishap: :jammed })
   @jam = none
+}
+
+// Returns where a letter is among these rejects.
+pub fn find_reject(rejects: [Reject], id: Int) -> Size {
+  rejects.find_where(reject => reject.letter.id == id) else fail Refusal.not_reject(id)
+}
+
+// Puts a reject at the back of the feeder. If its own flaw was the cause, it loses that flaw.
+pub fn Sorter.send_back(edit self, id: Int) {
+  require @pass is :first
+
+  reject = @rejects.remove(find_reject(@rejects, id))
+  if reject.carried_by is none { @cured.add(reject.letter.id) }
+  @feeder.push_back(reject.letter)
 }
 
 pub fn Sorter.is_full(self, bin: Size) -> Bool {
@@ -315,8 +338,8 @@ pub fn Sorter.output(self) -> List<Letter> {
   // If no tray was misplaced, it's in exact delivery order.
   claim if @misplaced.size == 0 { in_walking_order(result) }
 
-  // It has no letter that's unreadable or jams.
-  claim all_get_through(@flaws, :second, result)
+  // It has no letter that's still unreadable or jams.
+  claim all_get_through(@flaws, @cured, :second, result)
 
   prove if @misplaced.size == 0 { in_walking_order(@shelves.flat_map(shelf => shelf)) } by {
     joined_shelves_are_in_order(@plan, @shelves)
