@@ -81,6 +81,7 @@ A command is one line of UTF-8, of up to 1,024 bytes, so hundreds of trays take 
 | With the rejects | |
 |-|-|
 | `REFEED letter [letter ...]` | Puts doubled or jammed rejects at the back of the feeder. It's too late once the second pass has begun, and in a rerun. |
+| `KEY letter address` | Does the same for an unreadable reject, if the address is that letter's own. |
 
 | Any time | |
 |-|-|

@@ -19,6 +19,7 @@ fn line_for(command: Command) -> Text {
     :work(:feed(trays)) => "FEED {spaced(trays)}"
     :work(:rerun) => "RERUN"
     :refeed(ids) => "REFEED {spaced(ids)}"
+    :key(id, address) => "KEY {id} {address}"
     :plan => "PLAN"
     :status => "STATUS"
     :letters => "LETTERS"
@@ -64,13 +65,15 @@ fn random_name(edit rng: Rng, word: Str, count: Size) -> Text {
   if rng.below(2) == 0 { name } else { name.upper_ascii() }
 }
 
+fn random_flaw(edit rng: Rng) -> Load { :flaw(rng.below(12), flaws[rng.below(flaws.size)]) }
+
 fn random_load(edit rng: Rng, houses: Size) -> Load {
   match rng.below(16) {
     0 => :setup(1 + rng.below(4), rng.below(5))
     1..=2 => :route(random_name(edit rng, "walk", 3))
     3..=6 => :stop(random_name(edit rng, "house ", houses))
     7..=13 => :letter(random_name(edit rng, "house ", houses))
-    else => :flaw(rng.below(12), flaws[rng.below(flaws.size)])
+    else => random_flaw(edit rng)
   }
 }
 
@@ -97,15 +100,24 @@ fn random_work(edit rng: Rng, model: Model) -> Work {
 }
 
 fn random_recovery(edit rng: Rng, model: Model) -> Command {
-  :refeed(random_numbers(edit rng, model.rejects().map(piece => piece.id)))
+  ids = random_numbers(edit rng, model.rejects().map(piece => piece.id))
+  match rng.below(4) {
+    0..=1 => :refeed(ids)
+    2 => :key(ids[0], random_name(edit rng, "house ", 12))
+    else => {
+      piece = model.rejects().first_where(piece => piece.id == ids[0]) else return :refeed(ids)
+      :key(piece.id, model.stops[piece.stop - 1].address.upper_ascii())
+    }
+  }
 }
 
 // Returns the commands and their replies.
 fn compare_exercise(seed: Int) -> Text {
   var rng = random.new(seed), comparison = Comparison {}
   houses = 2 + rng.below(10)
-  eagerness = rng.below(4)
+  eagerness = rng.below(4)  // An eager trainee makes more rejects, and tries more with them.
   for _ in 0..rng.below(80) { comparison.send(:load(random_load(edit rng, houses))) }
+  for _ in 0..3 * eagerness { comparison.send(:load(random_flaw(edit rng))) }
   for _ in 0..100 {
     comparison.send(match rng.below(20) {
       0 => :load(random_load(edit rng, houses))
@@ -113,7 +125,6 @@ fn compare_exercise(seed: Int) -> Text {
       else => :work(random_work(edit rng, comparison.model))
     })
 
-    // The first pass is short, so a trainee who's eager gets several tries in it.
     for _ in 0..eagerness {
       if rng.below(4) == 0 { comparison.send(random_recovery(edit rng, comparison.model)) }
     }
@@ -151,7 +162,7 @@ test "the random exercises meet every kind of event and refusal" {
     "ERR in-order",
     "ERR too-late",
     "ERR not-reject",
-    "ERR wrong-kind",
+    "ERR wrong-address",
     "unreadable\nrejected",
     "doubled\n",
     "jammed\n",
@@ -167,7 +178,16 @@ test "the random exercises meet every kind of event and refusal" {
   expect feeds.any(exchange => exchange.count("misplaced") >= 2)
   expect feeds.any(exchange => exchange.contains("ERR duplicate"))
 
-  for (verb, reply) in [("REFEED", "\nOK"), ("REFEED", "ERR duplicate")] {
-    expect exchanges.any(exchange => exchange.starts_with(verb) and exchange.contains(reply))
-  }
+  outcomes = [
+    ("REFEED", "\nOK"),
+    ("REFEED", "ERR duplicate"),
+    ("REFEED", "ERR wrong-kind"),
+    ("KEY", "\nOK"),
+    ("KEY", "ERR wrong-kind"),
+  ]
+  missing = outcomes.filter(((verb, reply)) => {
+    not exchanges.any(exchange => exchange.starts_with(verb) and exchange.contains(reply))
+  })
+
+  expect missing == []
 }

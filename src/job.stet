@@ -87,6 +87,15 @@ pub fn Job.refeed(edit self, ids: [Int]) {
   for id in ids { @sorter.send_back(id) }
 }
 
+// Puts an unreadable reject at the back of the feeder, if the stop that was typed is its own.
+pub fn Job.key(edit self, id: Int, stop: Size?) {
+  @check_first_pass()
+  reject = @sorter.rejects[find_reject(@sorter.rejects, id)]
+  if reject.mishap is not :unreadable { fail Refusal.needs_refeeding(id) }
+  if stop != reject.letter.stop { fail Refusal.wrong_address(id) }
+  @sorter.send_back(id)
+}
+
 // A reject that went back any later would miss a pass, or have no gap to go into.
 fn Job.check_first_pass(self) {
   if @reruns > 0 or @sorter.pass is :second { fail Refusal.too_late }

@@ -14,6 +14,7 @@ pub type Command =
   | load(Load)
   | work(Work)
   | refeed(List<Int>)
+  | key(id: Int, address: Text)
   | plan
   | status
   | letters
@@ -25,7 +26,7 @@ pub type Command =
 // The word after ERR.
 pub data Refused { code: Text }
 
-data Stop { route: Text, address: Text }
+pub data Stop { route: Text, address: Text }
 
 // Everything is numbered from 1, as a console sees it. `at` is the word that LETTERS gives.
 pub data Piece {
@@ -42,7 +43,7 @@ pub type Model {
   bins: Int = 4,
   capacity: Int = 10,
   routes: List<Text> = [],
-  stops: List<Stop> = [],
+  pub readonly stops: List<Stop> = [],
   pieces: List<Piece> = [],  // In the order that they came to where they are.
   pass: Int = 0,             // This is 0 until the first START.
   pub readonly rack: List<Tray> = [],
@@ -63,6 +64,7 @@ pub fn Model.respond(edit self, command: Command) -> List<Text> {
     :load(load) => [@load(load)]
     :work(work) => @work(work)
     :refeed(ids) => [@refeed(ids)]
+    :key(id, address) => [@key(id, address)]
     :plan => @plan()
     :status => @status()
     :letters => @letters()
@@ -263,6 +265,13 @@ fn Model.send_back(edit self, pieces: [Piece]) -> Text {
 fn Model.refeed(edit self, ids: [Int]) -> Text {
   @check_first_pass()
   @send_back(@named_rejects(ids, ["reject-doubled", "reject-jammed"]))
+}
+
+fn Model.key(edit self, id: Int, address: Str) -> Text {
+  @check_first_pass()
+  named = @named_rejects([id], ["reject-unreadable"])
+  refuse_if(@find_stop(address) != named[0].stop, "wrong-address")
+  @send_back(named)
 }
 
 fn Model.sweep(edit self, bins: [Int], edit lines: List<Text>) -> Text {

@@ -25,7 +25,9 @@ pub type Operation =
   | rerun
 
 // These name rejects by their letter numbers.
-pub type Recovery = refeed(ids: List<Int>)
+pub type Recovery =
+  | refeed(ids: List<Int>)
+  | key(id: Int, address: Address?)  // The address is none if no stop could have it.
 
 pub type Question = plan | status | letters | rejects | result | batch | help
 
@@ -42,6 +44,7 @@ table Verb | usage: Str {
   feed     | "FEED tray [tray ...]"
   clear    | "CLEAR"
   refeed   | "REFEED letter [letter ...]"
+  key      | "KEY letter address"
   status   | "STATUS"
   letters  | "LETTERS"
   rejects  | "REJECTS"
@@ -82,6 +85,8 @@ fn parse_arguments(verb: Verb, arguments: [Str]) -> Command? {
     (:clear, []) => :operate(:clear)
     (:rerun, []) => :operate(:rerun)
     (:refeed, [_, ..]) => :recover(:refeed(try parse_numbers(arguments)))
+    (:key, [id, _, ..]) =>
+      :recover(:key(try parse_number(id), Address.of(arguments[1..].join(" "))))
     (:plan, []) => :ask(:plan)
     (:status, []) => :ask(:status)
     (:letters, []) => :ask(:letters)

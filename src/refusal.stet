@@ -28,6 +28,8 @@ pub type Refusal =
   | not_reject(Int)
   | letter_named_twice(Int)
   | needs_keying(Int)
+  | needs_refeeding(Int)
+  | wrong_address(Int)
 
 // The word after ERR is for the console, and the rest is for the trainee.
 pub fn Refusal.reply(self) -> Text {
@@ -61,6 +63,8 @@ pub fn Refusal.reply(self) -> Text {
     :not_reject(id) => "not-reject letter {id} isn't among the rejects"
     :letter_named_twice(id) => "duplicate letter {id} can only be named once"
     :needs_keying(id) => "wrong-kind letter {id} is unreadable, so KEY its address"
+    :needs_refeeding(id) => "wrong-kind letter {id} wasn't rejected as unreadable, so REFEED it"
+    :wrong_address(id) => "wrong-address that isn't the address on letter {id}"
   }
 
   "ERR {explanation}\n"

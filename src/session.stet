@@ -144,7 +144,7 @@ fn Session.operate(edit self, operation: Operation) -> Text {
 
 fn Session.recover(edit self, action: Recovery) -> Text {
   edit job = @job else fail Refusal.not_started
-  recovery.run(edit job, action)
+  recovery.run(edit job, @routes, action)
 }
 
 fn Session.answer(self, question: Question) -> Text {

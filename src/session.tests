@@ -538,12 +538,62 @@ test "a letter can be refed while a jam or a full bin has stopped the feeder" {
   expect full.ask("REFEED 1") == "OK feeder 2"
 }
 
-test "it's too late to refeed in the second pass, after it, and in a rerun" {
+test "it's too late to refeed or key in the second pass, after it, and in a rerun" {
   var session = session_with_flaws(["4 jam1"])
   session.tell(["START", "CLEAR", "SWEEP"])
-  expect session.refusal(each("REFEED 4", "REFEED 9")) == "too-late"
+  expect session.refusal(each("REFEED 4", "REFEED 9", "KEY 4 B")) == "too-late"
   session.tell(["FEED 2 1", "START", "SWEEP"])
-  expect session.refusal("REFEED 4") == "too-late"
+  line = each("REFEED 4", "KEY 4 B")
+  expect session.refusal(line) == "too-late"
   session.tell(["RERUN"])
-  expect session.refusal("REFEED 4") == "too-late"
+  expect session.refusal(line) == "too-late"
+}
+
+test "an unreadable letter that a double carried off is refed, rejected again and then keyed" {
+  var session = session_with_flaws(["2 double1", "3 unreadable"])
+  expect session.ask("START")
+    == "rejected letter 2 doubled\nrejected letter 3 doubled\nOK feeder-empty"
+  expect session.refusal("KEY 3 A") == "wrong-kind"
+  session.play("""
+    > REFEED 3 2
+    OK feeder 2
+    > START
+    rejected letter 3 unreadable
+    OK feeder-empty
+    > REJECTS
+    letter 3 unreadable stop 1 route elm address A
+    OK rejects 1
+    """)
+  expect session.refusal("REFEED 3") == "wrong-kind"
+  expect session.refusal("KEY 3 B") == "wrong-address"
+  expect session.ask("KEY 3 a") == "OK feeder 1"
+  session.finish()
+  expect session.finished_ids() == [3, 4, 2, 1]
+}
+
+test "KEY's address is checked last, and is matched as LETTER's is" {
+  var session = session_with_mail(9, [1, 2])
+  session.tell(["FLAW 1 unreadable"])
+  wrong = each<Text>("2 Elm St", "9 Elm St", "x".repeat(101), "1 Elm St\u{1b}")
+  expect session.refusal("KEY 1 {wrong}") == "not-started"
+  session.tell(["START"])
+  expect session.refusal("KEY 2 {wrong}") == "not-reject"
+  expect session.refusal("KEY 1 {wrong}") == "wrong-address"
+  expect session.refusal(each("KEY", "KEY 1", "KEY one 1 Elm St")) == "usage"
+  expect session.ask("key 1 1{each_space()}ELM  st ") == "OK feeder 1"
+}
+
+test "a keyed letter stays readable if a double then carries it off" {
+  var session = session_with_flaws(["1 unreadable", "3 jam1", "4 double1"])
+  session.tell(["START", "KEY 1 C", "CLEAR"])
+  session.play("""
+    > START
+    rejected letter 4 doubled
+    rejected letter 1 doubled
+    OK feeder-empty
+    > REFEED 1
+    OK feeder 1
+    > START
+    OK feeder-empty
+    """)
 }
