@@ -82,6 +82,7 @@ A command is one line of UTF-8, of up to 1,024 bytes, so hundreds of trays take 
 |-|-|
 | `REFEED letter [letter ...]` | Puts doubled or jammed rejects at the back of the feeder. It's too late once the second pass has begun, and in a rerun. |
 | `KEY letter address` | Does the same for an unreadable reject, if the address is that letter's own. |
+| `FILE [letter ...]` | Puts rejects of any kind into the finished mail by hand, or all of them by letter number, and gives their places. Both passes have to be over, and the batch empty. `LETTERS` then has them at `shelf-by-hand`. |
 
 | Any time | |
 |-|-|

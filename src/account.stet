@@ -3,7 +3,7 @@ import ./job { Job }
 import ./mail { Letter, Mishap }
 import ./sorter { Reject, Sorter, Tray }
 
-pub type Location = feeder | jam | bin(Size) | tray(Size) | shelf | reject(Mishap)
+pub type Location = feeder | jam | bin(Size) | tray(Size) | shelf | shelf_by_hand | reject(Mishap)
 pub data Sighting { letter: Letter, location: Location }
 
 spec fn times_seen(sightings: [Sighting], letter: Letter) -> Int {
@@ -17,7 +17,10 @@ pub fn find_letters(job: Job) -> List<Sighting> {
 
   kept = job.kept.filter_map(place => place)
   prove every letter: Letter { kept.count_of(letter) == job.kept.count_of(letter) }
-  found = in_sorter(job.sorter) + among_rejects(job.earlier_rejects) + all_at(kept, :shelf)
+  found = in_sorter(job.sorter)
+    + among_rejects(job.earlier_rejects)
+    + all_at(kept, :shelf)
+    + all_at(job.filed, :shelf_by_hand)
   found.sorted_by(sighting => sighting.letter.id)
 }
 

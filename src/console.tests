@@ -20,6 +20,7 @@ fn line_for(command: Command) -> Text {
     :work(:rerun) => "RERUN"
     :refeed(ids) => "REFEED {spaced(ids)}"
     :key(id, address) => "KEY {id} {address}"
+    :file(ids) => "FILE {spaced(ids)}"
     :plan => "PLAN"
     :status => "STATUS"
     :letters => "LETTERS"
@@ -101,9 +102,11 @@ fn random_work(edit rng: Rng, model: Model) -> Work {
 
 fn random_recovery(edit rng: Rng, model: Model) -> Command {
   ids = random_numbers(edit rng, model.rejects().map(piece => piece.id))
-  match rng.below(4) {
-    0..=1 => :refeed(ids)
-    2 => :key(ids[0], random_name(edit rng, "house ", 12))
+  match rng.below(14) {
+    0..=4 => :refeed(ids)
+    5..=7 => :file(ids)
+    8 => :file([])
+    9..=10 => :key(ids[0], random_name(edit rng, "house ", 12))
     else => {
       piece = model.rejects().first_where(piece => piece.id == ids[0]) else return :refeed(ids)
       :key(piece.id, model.stops[piece.stop - 1].address.upper_ascii())
@@ -163,6 +166,9 @@ test "the random exercises meet every kind of event and refusal" {
     "ERR too-late",
     "ERR not-reject",
     "ERR wrong-address",
+    "ERR out-of-order",
+    "ERR no-rejects",
+    "FILE \nfiled",
     "unreadable\nrejected",
     "doubled\n",
     "jammed\n",
@@ -172,6 +178,9 @@ test "the random exercises meet every kind of event and refusal" {
   ]
   expect wanted.filter(text => not transcripts.any(transcript => transcript.contains(text))) == []
   expect transcripts.any(transcript => transcript.count("RERUN\nOK") >= 2)
+  expect transcripts.any(
+    transcript => transcript.contains("RERUN\nOK") and transcript.contains("filed")
+  )
 
   exchanges = transcripts.join("").split_text("> ").map(exchange => copy exchange)
   feeds = exchanges.filter(exchange => exchange.starts_with("FEED"))
@@ -184,6 +193,9 @@ test "the random exercises meet every kind of event and refusal" {
     ("REFEED", "ERR wrong-kind"),
     ("KEY", "\nOK"),
     ("KEY", "ERR wrong-kind"),
+    ("FILE", "ERR unfinished"),
+    ("FILE", "ERR not-reject"),
+    ("FILE", "ERR duplicate"),
   ]
   missing = outcomes.filter(((verb, reply)) => {
     not exchanges.any(exchange => exchange.starts_with(verb) and exchange.contains(reply))

@@ -11,7 +11,9 @@ pub type Job {
 
   // During a rerun, the finished mail with gaps for the letters that are in the sorter.
   pub readonly kept: List<Letter?> = [],
+  // Those that a rerun or filing took over from the sorter.
   pub readonly earlier_rejects: List<Reject> = [],
+  pub readonly filed: List<Letter> = [],  // In the order that they were filed.
   pub readonly reruns: Size = 0,
 }
   claim if @reruns == 0 { @kept.size == 0 }
@@ -37,6 +39,7 @@ pub spec fn Job.copies(self, letter: Letter) -> Int {
   @sorter.copies(letter)
     + @kept.count_of(letter)
     + @earlier_rejects.count(reject => reject.letter == letter)
+    + @filed.count_of(letter)
 }
 
 // Whether the job holds exactly these letters, and has treated them as their flaws say.
@@ -101,6 +104,34 @@ fn Job.check_first_pass(self) {
   if @reruns > 0 or @sorter.pass is :second { fail Refusal.too_late }
 }
 
+// Puts rejects into the finished mail by hand.
+pub fn Job.file(edit self, ids: [Int]) {
+  @check_mail_in_order()
+  var named = List<Letter>(), left = @rejects()
+  for at, id in ids {
+    if ids[..at].has(id) { fail Refusal.letter_named_twice(id) }
+    named.push(left.remove(find_reject(left, id)).letter)
+  }
+
+  @filed.append(named)
+  @earlier_rejects = left
+  @sorter.give_up_rejects()
+}
+
+pub fn Job.file_all(edit self) {
+  @check_mail_in_order()
+  letters = @rejects().map(reject => reject.letter).sorted_by(letter => letter.id)
+  if letters.is_empty() { fail Refusal.no_rejects }
+
+  @filed.append(letters)
+  @earlier_rejects.clear()
+  @sorter.give_up_rejects()
+}
+
+fn Job.check_mail_in_order(self) {
+  if not batch.pull(@finished_mail()).batch.is_empty() { fail Refusal.out_of_order }
+}
+
 // The mail as it would go to the carriers.
 pub fn Job.finished_mail(self) -> List<Letter> {
   claim fails == not @sorter.is_finished()
@@ -112,6 +143,27 @@ pub fn Job.finished_mail(self) -> List<Letter> {
   claim if succeeds {
     every letter: Letter {
       result.count_of(letter)
+          + (@earlier_rejects + @sorter.rejects).count(reject => reject.letter == letter)
+        == @copies(letter)
+    }
+  }
+
+  sorted = @machine_mail()
+  if @filed.is_empty() { return sorted }
+
+  // Letters are only filed into mail that's in order. So a stable sort puts each just behind the
+  // last for its own stop or an earlier one, and moves no other.
+  (sorted + @filed).sorted_by(letter => letter.stop)
+}
+
+// The finished mail, without the letters that were filed by hand.
+pub fn Job.machine_mail(self) -> List<Letter> {
+  claim fails == not @sorter.is_finished()
+  claim if succeeds and @sorter.misplaced.size == 0 { in_walking_order(result) }
+  claim if succeeds {
+    every letter: Letter {
+      result.count_of(letter)
+          + @filed.count_of(letter)
           + (@earlier_rejects + @sorter.rejects).count(reject => reject.letter == letter)
         == @copies(letter)
     }

@@ -15,6 +15,7 @@ pub type Command =
   | work(Work)
   | refeed(List<Int>)
   | key(id: Int, address: Text)
+  | file(List<Int>)
   | plan
   | status
   | letters
@@ -65,6 +66,7 @@ pub fn Model.respond(edit self, command: Command) -> List<Text> {
     :work(work) => @work(work)
     :refeed(ids) => [@refeed(ids)]
     :key(id, address) => [@key(id, address)]
+    :file(ids) => @file(ids)
     :plan => @plan()
     :status => @status()
     :letters => @letters()
@@ -336,6 +338,11 @@ fn Model.finished_mail(self) -> List<Piece> {
     if kept is some(piece) { mail.insert(place, piece) }
   }
 
+  for piece in @pile("shelf-by-hand") {
+    last = mail.find_last_where(other => other.stop <= piece.stop)
+    mail.insert(last.map(place => place + 1) else 0, piece)
+  }
+
   mail
 }
 
@@ -369,6 +376,26 @@ fn Model.rerun(edit self) -> Text {
   @misplaced = []
   @reruns += 1
   "feeder {@count("feeder")}"
+}
+
+fn Model.file(edit self, ids: [Int]) -> List<Text> {
+  refuse_if(not @finished_mail().map(piece => piece.stop).is_sorted(), "out-of-order")
+  named = if ids.is_empty() {
+    @rejects()
+  } else {
+    @named_rejects(ids, ["reject-unreadable", "reject-doubled", "reject-jammed"])
+  }
+
+  refuse_if(named.is_empty(), "no-rejects")
+  @move(named, "shelf-by-hand")
+  mail = @finished_mail()
+  var lines = List<Text>()
+  for piece in named {
+    place = mail.find_where(other => other.id == piece.id) else panic("the letter wasn't filed")
+    lines.push("filed letter {piece.id} place {place + 1}")
+  }
+
+  lines + ["OK letters {mail.size} rejects {@count("reject")}"]
 }
 
 fn Model.places(self, only_strays: Bool) -> List<Text> {

@@ -28,6 +28,8 @@ pub type Operation =
 pub type Recovery =
   | refeed(ids: List<Int>)
   | key(id: Int, address: Address?)  // The address is none if no stop could have it.
+  | file(ids: List<Int>)
+  | file_all
 
 pub type Question = plan | status | letters | rejects | result | batch | help
 
@@ -45,6 +47,7 @@ table Verb | usage: Str {
   clear    | "CLEAR"
   refeed   | "REFEED letter [letter ...]"
   key      | "KEY letter address"
+  file     | "FILE [letter ...]"
   status   | "STATUS"
   letters  | "LETTERS"
   rejects  | "REJECTS"
@@ -87,6 +90,8 @@ fn parse_arguments(verb: Verb, arguments: [Str]) -> Command? {
     (:refeed, [_, ..]) => :recover(:refeed(try parse_numbers(arguments)))
     (:key, [id, _, ..]) =>
       :recover(:key(try parse_number(id), Address.of(arguments[1..].join(" "))))
+    (:file, []) => :recover(:file_all)
+    (:file, _) => :recover(:file(try parse_numbers(arguments)))
     (:plan, []) => :ask(:plan)
     (:status, []) => :ask(:status)
     (:letters, []) => :ask(:letters)

@@ -30,6 +30,8 @@ pub type Refusal =
   | needs_keying(Int)
   | needs_refeeding(Int)
   | wrong_address(Int)
+  | out_of_order
+  | no_rejects
 
 // The word after ERR is for the console, and the rest is for the trainee.
 pub fn Refusal.reply(self) -> Text {
@@ -65,6 +67,8 @@ pub fn Refusal.reply(self) -> Text {
     :needs_keying(id) => "wrong-kind letter {id} is unreadable, so KEY its address"
     :needs_refeeding(id) => "wrong-kind letter {id} wasn't rejected as unreadable, so REFEED it"
     :wrong_address(id) => "wrong-address that isn't the address on letter {id}"
+    :out_of_order => "out-of-order RERUN the batch first"
+    :no_rejects => "no-rejects there's nothing to file"
   }
 
   "ERR {explanation}\n"

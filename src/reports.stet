@@ -63,7 +63,7 @@ fn tally(sightings: [Sighting]) -> Text {
       :jam => jam += 1
       :bin(_) => bins += 1
       :tray(_) => trays += 1
-      :shelf => shelves += 1
+      :shelf | :shelf_by_hand => shelves += 1
       :reject(_) => rejects += 1
     }
   }
@@ -82,6 +82,7 @@ pub fn letters(routes: Routes, sightings: [Sighting]) -> Text {
       :bin(bin) => "bin-{bin + 1}"
       :tray(number) => "tray-{number}"
       :shelf => "shelf"
+      :shelf_by_hand => "shelf-by-hand"
       :reject(mishap) => "reject-{mishap.name}"
     }
 
@@ -100,6 +101,22 @@ pub fn rejects(routes: Routes, current: [Reject]) -> Text {
   }
 
   reply + "OK rejects {current.size}\n"
+}
+
+// Where the filed letters stand now, but for this many that were filed earlier.
+pub fn filed(job: Job, earlier: Size) -> Text {
+  proved require job.sorter.is_finished(), earlier <= job.filed.size
+
+  mail = job.finished_mail()
+  var places = Map<Size, Size>()
+  for place, letter in mail { places[letter.id] = place }
+
+  var reply = ""
+  for letter in job.filed[earlier..] {
+    reply.add("filed letter {letter.id} place {places[letter.id] + 1}\n")
+  }
+
+  reply + "OK letters {mail.size} rejects {job.rejects().size}\n"
 }
 
 pub fn verdict(mail: [Letter]) -> Text { "letters {mail.size} batch {batch.pull(mail).batch.size}" }

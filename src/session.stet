@@ -9,7 +9,7 @@ import ./recovery
 import ./refusal { Refusal }
 import ./reports
 import ./routes { Routes, Stop }
-import ./sorter { Sorter, all_get_through }
+import ./sorter { Sorter, gets_through }
 
 pub type Session {
   routes: Routes = Routes.new(),
@@ -188,11 +188,12 @@ fn Session.finished_mail(self) -> List<Letter> {
     }
   }
 
-  // No carrier gets a letter that wasn't loaded, or that's still unreadable or jams.
-  claim if succeeds {
-    @job is some(job)
-      and all_get_through(@mail.flaws, job.sorter.cured, :second, result)
-      and every letter in result { @mail.letters.has(letter) }
+  // No carrier gets a letter that wasn't loaded. One that's still unreadable or jams was filed.
+  claim if succeeds and @job is some(job) {
+    every letter in result {
+      @mail.letters.has(letter)
+        and (gets_through(@mail.flaws, job.sorter.cured, :second, letter) or job.filed.has(letter))
+    }
   }
 
   (@job else fail Refusal.not_started).finished_mail()

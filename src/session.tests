@@ -441,6 +441,8 @@ test "HELP lists the commands" {
   var session = Session.new()
   help = session.ask("help")
   expect help.contains("\nusage FEED tray [tray ...]\n") and help.ends_with("\nOK")
+  usage = each("REJECTS", "REFEED letter [letter ...]", "KEY letter address", "FILE [letter ...]")
+  expect help.contains("\nusage {usage}\n")
 }
 
 // Two bins of this capacity, the stops A, B and C, and letters for C, B, A and B.
@@ -472,7 +474,7 @@ fn Session.finished_ids(edit self) -> List<Int> {
 test "both letters of a double are refed, in the order named" {
   var session = session_with_flaws([])
   expect session.ask("REJECTS") == "OK rejects 0"
-  expect session.refusal("REFEED 1") == "not-started"
+  expect session.refusal(each("REFEED 1", "FILE", "FILE 1")) == "not-started"
   session.tell(["FLAW 1 double1", "START"])
   session.play("""
     > REJECTS
@@ -494,6 +496,7 @@ test "a jammed letter is refed once it's cleared, and a refused REFEED feeds non
   session.tell(["CLEAR"])
   expect session.refusal("REFEED 1 1") == "duplicate"
   expect session.refusal("REFEED 1 9") == "not-reject"
+  expect session.refusal("FILE") == "unfinished"
   session.play("""
     > REFEED 1
     OK feeder 4
@@ -596,4 +599,72 @@ test "a keyed letter stays readable if a double then carries it off" {
     > START
     OK feeder-empty
     """)
+}
+
+test "rejects from the second pass are filed, and given their places once all are in" {
+  var session = session_with_flaws(["3 double2"])
+  session.tell(["START", "SWEEP", "FEED 1 2"])
+  expect session.ask("START")
+    == "rejected letter 3 doubled\nrejected letter 2 doubled\nOK feeder-empty"
+  expect session.refusal("REFEED 2") == "too-late"
+  session.tell(["SWEEP"])
+  expect session.refusal("FILE 2 2 9") == "duplicate"
+  expect session.refusal(each("FILE 2 9 2", "FILE 1 1")) == "not-reject"
+  expect session.refusal("FILE 2 three") == "usage"
+  session.play("""
+    > FILE 2 3
+    filed letter 2 place 3
+    filed letter 3 place 1
+    OK letters 4 rejects 0
+    > LETTERS
+    letter 1 at shelf stop 3 route elm address C
+    letter 2 at shelf-by-hand stop 2 route elm address B
+    letter 3 at shelf-by-hand stop 1 route elm address A
+    letter 4 at shelf stop 2 route elm address B
+    OK letters 4
+    """)
+  expect session.finished_ids() == [3, 4, 2, 1]
+  expect session.refusal("FILE") == "no-rejects"
+  expect session.refusal("FILE 2") == "not-reject"
+}
+
+test "nothing is filed until a rerun has put the mail in order" {
+  var session = session_with_flaws(["4 unreadable"])
+  session.tell(["START", "SWEEP", "FEED 2 1", "START"])
+  expect session.ask("SWEEP").contains("\nfinished letters 3 batch 2\n")
+  expect session.refusal(each("FILE 4", "FILE 9", "FILE")) == "out-of-order"
+  session.tell(["RERUN"])
+  expect session.refusal("KEY 4 B") == "too-late"
+  expect session.refusal("FILE 4") == "unfinished"
+  session.finish()
+  expect session.ask("FILE") == "filed letter 4 place 3\nOK letters 4 rejects 0"
+  expect session.finished_ids() == [3, 2, 4, 1]
+  expect session.ask("STATUS")
+    .ends_with("\nOK finished reruns 1 feeder 0 jam 0 bins 0 trays 0 shelves 4 rejects 0")
+}
+
+test "mail that was all rejected is filed, a little at a time" {
+  var session = session_with_flaws(["1 double1", "3 double1"])
+  expect session.ask("START").contains("\nfinished letters 0 batch 0\n")
+  expect session.refusal("REFEED 1") == "too-late"
+  session.play("""
+    > FILE 4
+    filed letter 4 place 1
+    OK letters 1 rejects 3
+    > FILE
+    filed letter 1 place 4
+    filed letter 2 place 3
+    filed letter 3 place 1
+    OK letters 4 rejects 0
+    > BATCH
+    OK letters 4 batch 0
+    """)
+  expect session.refusal("RERUN") == "in-order"
+}
+
+test "a misplaced tray that did no harm doesn't hold up filing, and is still recalled" {
+  var session = session_with_mail(9, [1, 4, 2])
+  session.tell(["FLAW 3 unreadable", "START", "SWEEP", "FEED 2 1", "START", "SWEEP"])
+  expect session.ask("FILE 3") == "filed letter 3 place 2\nOK letters 3 rejects 0"
+  expect session.ask("STATUS").contains("\nmisplaced tray 2 ahead-of 1\n")
 }

@@ -41,7 +41,7 @@ pub type Sorter {
   claim @bins.size == @plan.bins and @shelves.size == @plan.bins
 
   // No letter is lost, copied or changed.
-  claim every method {
+  claim every method except [give_up_rejects] {
     every letter: Letter { @copies(letter) == (old self).copies(letter) }
   }
 
@@ -55,12 +55,14 @@ pub type Sorter {
 
   // The order of the letters on the feeder decides exactly which are rejected, and why. Stopping
   // for a jam or a full bin makes no difference.
-  claim every method except [feed_tray, send_back] { @rejects_due() == (old self).rejects_due() }
+  claim every method except [feed_tray, send_back, give_up_rejects] {
+    @rejects_due() == (old self).rejects_due()
+  }
 
-  // A reject's reason is true, and it stays a reject until it's sent back.
+  // A reject's reason is true, and it stays a reject until it's sent back or given up.
   claim have_true_reasons(@flaws, @rejects)
   claim if @jam is some(letter) { jams(@flaws, @pass, letter) }
-  claim every method except [send_back] { (old @rejects).is_prefix_of(@rejects) }
+  claim every method except [send_back, give_up_rejects] { (old @rejects).is_prefix_of(@rejects) }
 
   // A letter that's unreadable or jams never gets past the feeder until it's cured.
   claim every bin in @bins { all_get_through(@flaws, @cured, @pass, bin) }
@@ -218,6 +220,13 @@ pub fn Sorter.send_back(edit self, id: Int) {
   reject = @rejects.remove(find_reject(@rejects, id))
   if reject.carried_by is none { @cured.add(reject.letter.id) }
   @feeder.push_back(reject.letter)
+}
+
+// The caller has to account for them from now on.
+pub fn Sorter.give_up_rejects(edit self) {
+  claim identical(self, Sorter { ..old self, rejects: [] })
+
+  @rejects.clear()
 }
 
 pub fn Sorter.is_full(self, bin: Size) -> Bool {
