@@ -6,7 +6,17 @@ import ./session { Session }
 type House = Int where 1 <= it <= 9
 type Small = Int where 1 <= it <= 4
 type TrayChoice = Int where 0 <= it <= 5
-type Step = start | sweep(Small) | sweep_all | clear | run_pass | feed(TrayChoice) | rerun
+type Way = refeed | key | file
+
+type Step =
+  | start
+  | sweep(Small)
+  | sweep_all
+  | clear
+  | run_pass
+  | feed(TrayChoice)
+  | rerun
+  | recover(Way, Small)
 
 data TestLetter { house: House, flaw: Flaw? }
 
@@ -15,6 +25,8 @@ type Trainee {
   letters: List<TestLetter>,
   capacity: Small,
   has_misplaced_tray: Bool = false,  // In the current run.
+  rejects: List<Int> = [],  // Those that were last listed, and haven't been recovered since.
+  recovered: List<(Int, Way)> = [],
 }
 
 // Three bins, and three routes of three houses each, which are walked from house 1 to house 9.
@@ -57,6 +69,11 @@ fn number(line: Str, word: Str) -> Int {
 fn Trainee.check_account(edit self) {
   ids = @lines("LETTERS", "letter").map(line => number(line, "letter"))
   expect ids == List.filled_by(@letters.size, i => i + 1)
+
+  rejects = @lines("REJECTS", "letter").map(line => number(line, "letter"))
+  expect @rejects.all(id => rejects.has(id))
+  @rejects = rejects
+
   for line in @lines("STATUS", "bin") {
     expect number(line, "letters") <= @capacity
     expect line.ends_with(" full") == (number(line, "letters") == @capacity)
@@ -79,6 +96,13 @@ fn Trainee.feed(edit self, tray: Str) {
   if is_early { @has_misplaced_tray = true }
 }
 
+fn Trainee.recover(edit self, id: Int, way: Way) {
+  address: Text = if way is :key { "house {@letters[id - 1].house}" } else { "" }
+  if @ask("{way.name} {id} {address}").starts_with("ERR") { return }
+  @rejects.retain(other => other != id)
+  @recovered.push((id, way))
+}
+
 fn Trainee.take_step(edit self, step: Step) {
   match step {
     :start => _ = @ask("START")
@@ -91,6 +115,9 @@ fn Trainee.take_step(edit self, step: Step) {
       if not trays.is_empty() { @feed(trays[choice % trays.size]) }
     }
     :rerun => if @ask("RERUN").starts_with("OK") { @has_misplaced_tray = false }
+    :recover(way, choice) => if not @rejects.is_empty() {
+      @recover(@rejects[choice % @rejects.size], way)
+    }
   }
 
   @check_account()
@@ -104,8 +131,15 @@ fn Trainee.finish(edit self) -> List<Int> {
   @check_account()
 
   expect @ask("STATUS").contains("OK finished")
-  sorted = @lines("RESULT", "place").map(line => @letters[number(line, "letter") - 1])
-  expect sorted.all(letter => letter.flaw is not some(:unreadable | :jam1 | :jam2))
+  ids = @lines("RESULT", "place").map(line => number(line, "letter"))
+  for id in ids.filter(id => not @recovered.has((id, :file))) {
+    flaw = @letters[id - 1].flaw
+    expect flaw is not some(:jam2)
+    if flaw is some(:jam1) { expect @recovered.has((id, :refeed)) }
+    if flaw is some(:unreadable) { expect @recovered.has((id, :key)) }
+  }
+
+  sorted = ids.map(id => @letters[id - 1])
 
   // Only a flaw costs a letter its place, and it takes at most one other with it.
   expect sorted.size >= @letters.size - 2 * @letters.count(letter => letter.flaw is not none)
@@ -114,6 +148,7 @@ fn Trainee.finish(edit self) -> List<Int> {
 
 fn check_exercise(letters: [TestLetter], capacity: Small, steps: [Step]) {
   var trainee = Trainee(letters, capacity)
+  trainee.check_account()
   for step in steps { trainee.take_step(step) }
 
   houses = trainee.finish()
@@ -122,9 +157,14 @@ fn check_exercise(letters: [TestLetter], capacity: Small, steps: [Step]) {
   needs_rerun = trainee.ask("RERUN").starts_with("OK")
   expect needs_rerun == not houses.is_sorted()
   expect trainee.finish() == houses.sorted()
+
+  _ = trainee.ask("FILE")
+  ids = trainee.lines("RESULT", "place").map(line => number(line, "letter"))
+  expect ids.sorted() == List.filled_by(letters.size, i => i + 1)
+  expect ids.map(id => letters[id - 1].house).is_sorted()
 }
 
-test "no fumbling loses a letter, and one careful rerun mends any order" (
+test "no fumbling loses a letter, and one careful rerun and FILE deliver them all in order" (
   first: TestLetter,
   rest: List<TestLetter>,
   capacity: Small,
@@ -148,4 +188,20 @@ test "the same holds when trays are fed at random in three runs" (
 
   every_house = List.filled_by(9, i => TestLetter { house: 9 - i, flaw: none })
   check_exercise(every_house + rest, capacity, steps)
+}
+
+// Random steps seldom find a reject before the first pass is over.
+test "the same holds when rejects go round again and again" (
+  letters: [TestLetter; 8],
+  choices: [[Small; 3]; 4],
+  later: List<Step>,
+) {
+  var steps = List<Step>()
+  for round in choices {
+    steps.push(:clear)
+    for choice in round { steps += [:recover(:refeed, choice), :recover(:key, choice)] }
+    steps.push(:start)
+  }
+
+  check_exercise(letters, 4, steps + later)
 }

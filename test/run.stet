@@ -82,6 +82,58 @@ fn run_exercise(edit console: Connection, bins: Size, capacity: Size, letters: S
   if ids != List.filled_by(letters, i => i + 1) or spoiled.size + rejects != letters {
     panic("the letters don't add up")
   }
+
+  file_the_rest(edit console, letters)
+}
+
+fn file_the_rest(edit console: Connection, letters: Size) {
+  filed = demand(edit console, "FILE", "OK letters {letters} rejects 0")
+  mail = demand(edit console, "RESULT")
+  ids = mail.map(line => number(line, "letter"))
+  if ids.sorted() != List.filled_by(letters, i => i + 1) { panic("a letter wasn't delivered") }
+  if not mail.map(line => number(line, "stop")).is_sorted() { panic("filing spoiled the order") }
+  if filed.any(line => ids[number(line, "place") - 1] != number(line, "letter")) {
+    panic("a letter isn't where it was filed")
+  }
+}
+
+// Every letter is rejected, and they're all filed at once.
+fn file_everything(edit console: Connection) {
+  load_routes(edit console, 1_000, 10)
+  for command in ["SETUP 100 50000", "MAIL 50000 1"] { _ = demand(edit console, command) }
+  for id in 1..=50_000 { _ = demand(edit console, "FLAW {id} double1") }
+  _ = demand(edit console, "START", "OK feeder-empty")
+  _ = demand(edit console, "REJECTS", "OK rejects 50000")
+  file_the_rest(edit console, 50_000)
+}
+
+// Letter 1 stays in its bin, so that the first pass goes on while the others are sent back.
+fn send_everything_back(edit console: Connection) {
+  load_routes(edit console, 1, 10)
+  _ = demand(edit console, "SETUP 4 50000")
+  _ = demand(edit console, "LETTER {0.zero_pad(100)}")
+  _ = demand(edit console, "MAIL 49999 1 100")
+  loop {
+    while ask(edit console, "START").any(line => line.starts_with("OK jam")) {
+      _ = demand(edit console, "CLEAR")
+    }
+
+    rejects = demand(edit console, "REJECTS")
+    if rejects.is_empty() { break }
+    for line in rejects.filter(line => line.contains("unreadable")) {
+      _ = demand(
+        edit console,
+        "KEY {number(line, "letter")} {number(line, "address").zero_pad(100)}",
+      )
+    }
+
+    for lines in rejects.filter(line => not line.contains("unreadable")).chunks(169) {
+      _ = demand(edit console, "REFEED {lines.map(line => "{number(line, "letter")}").join(" ")}")
+    }
+  }
+
+  if not run_both_passes(edit console, false).is_sorted() { panic("refeeding spoiled the order") }
+  file_the_rest(edit console, 50_000)
 }
 
 fn fill_quotas(edit console: Connection) {
@@ -104,13 +156,15 @@ fn main() {
     else panic("the server didn't start")
   if Exec.stream(server, :output)?.next() is none { panic("the server didn't start") }
 
-  // A class works at once, while two consoles try the largest sizes.
-  _ = tasks.map_index(10, i => {
+  // A class works at once, while four consoles try the largest sizes.
+  _ = tasks.map_index(12, i => {
     socket = net.connect("127.0.0.1", port)
     var console = listener.wrap_outgoing(socket.id(), 60s)
     match i {
       0 => fill_quotas(edit console)
       1 => run_exercise(edit console, 100, 1, 50_000, i)
+      2 => file_everything(edit console)
+      3 => send_everything_back(edit console)
       else => run_exercise(edit console, 10, 20, 500, i)
     }
   })
