@@ -4,6 +4,7 @@ import ./mail { Letter, Mail, in_walking_order }
 import ./refusal { Refusal }
 import ./sorter {
   Halt, Reject, Sorter, SweptTo, all_get_through, find_reject, gets_through, have_true_reasons,
+  with_id,
 }
 
 pub type Job {
@@ -74,24 +75,78 @@ pub fn Job.sweep(edit self, bin: Size) -> SweptTo { @sorter.sweep(bin) }
 pub fn Job.try_second_pass(edit self) -> Bool { @sorter.try_second_pass() }
 pub fn Job.feed_tray(edit self, number: Int) { @sorter.feed_tray(number) }
 
+pub spec fn Job.all_rejects(self) -> [Reject] { @earlier_rejects + @sorter.rejects }
+
+// The reject with this id, among those that can still go back on the feeder.
+pub spec fn Job.returnable(self, id: Int) -> Reject? {
+  if @reruns > 0 or @sorter.pass is :second { return none }
+  with_id(@sorter.rejects, id)
+}
+
+// Whether just these rejects have gone to the back of the feeder, in this order, and just those
+// that were rejected for their own flaws have been cured.
+pub spec fn Job.has_sent_back(self, earlier: Job, ids: [Int]) -> Bool {
+  @sorter.feeder.items().map(letter => Int(letter.id))
+      == earlier.sorter.feeder.items().map(letter => Int(letter.id)) + ids
+    and (every reject in earlier.all_rejects() {
+      @all_rejects().has(reject) or ids.has(reject.letter.id)
+    })
+    and every id: Size {
+      @sorter.cured.has(id)
+        == (earlier.sorter.cured.has(id)
+          or (ids.has(id) and earlier.returnable(id) is some(reject) and reject.carried_by is none))
+    }
+}
+
 pub fn Job.rejects(self) -> List<Reject> { @earlier_rejects + @sorter.rejects }
+
+pub spec fn Job.can_refeed(self, ids: [Int]) -> Bool {
+  @reruns == 0 and @sorter.pass is :first and every j, id in ids {
+    @returnable(id) is some(reject) and reject.mishap is :doubled | :jammed and not ids[..j].has(id)
+  }
+}
 
 // Puts doubled or jammed rejects at the back of the feeder.
 pub fn Job.refeed(edit self, ids: [Int]) {
+  claim if fails { identical(self, old self) }
+  claim succeeds == (old self).can_refeed(ids)
+  claim if succeeds { @has_sent_back(old self, ids) }
+
   @check_first_pass()
 
   // All the letters are checked first, so that a refusal feeds none of them.
   for at, id in ids {
+    invariant @can_refeed(ids[..at])
+
     reject = @sorter.rejects[find_reject(@sorter.rejects, id)]
     if ids[..at].has(id) { fail Refusal.letter_named_twice(id) }
     if reject.mishap is :unreadable { fail Refusal.needs_keying(id) }
   }
 
-  for id in ids { @sorter.send_back(id) }
+  for at, id in ids {
+    invariant @reruns == 0 and @sorter.pass is :first
+    invariant @continues(old self)
+    invariant every other: Int {
+      ids[..at].has(other) or @returnable(other) == (old self).returnable(other)
+    }
+
+    invariant @has_sent_back(old self, ids[..at])
+
+    prove not ids[..at].has(id)
+    prove @returnable(id) == (old self).returnable(id) and @returnable(id) is not none
+    @sorter.send_back(id)
+  }
 }
 
 // Puts an unreadable reject at the back of the feeder, if the stop that was typed is its own.
 pub fn Job.key(edit self, id: Int, stop: Size?) {
+  claim if fails { identical(self, old self) }
+  claim succeeds
+    == ((old self).returnable(id) is some(reject)
+      and reject.mishap is :unreadable
+      and stop == reject.letter.stop)
+  claim if succeeds { @has_sent_back(old self, [id]) }
+
   @check_first_pass()
   reject = @sorter.rejects[find_reject(@sorter.rejects, id)]
   if reject.mishap is not :unreadable { fail Refusal.needs_refeeding(id) }
@@ -104,11 +159,42 @@ fn Job.check_first_pass(self) {
   if @reruns > 0 or @sorter.pass is :second { fail Refusal.too_late }
 }
 
+pub spec fn Job.is_in_order(self) -> Bool {
+  @finished_mail() returns finished and in_walking_order(finished)
+}
+
+pub spec fn Job.can_file(self, ids: [Int]) -> Bool {
+  @is_in_order() and every j, id in ids {
+    (any reject in @all_rejects() { reject.letter.id == id }) and not ids[..j].has(id)
+  }
+}
+
+// Whether just these rejects have been filed, in this order.
+pub spec fn Job.has_filed(self, earlier: Job, ids: [Int]) -> Bool {
+  @filed.map(letter => Int(letter.id)) == earlier.filed.map(letter => Int(letter.id)) + ids
+    and every reject in earlier.all_rejects() {
+      @all_rejects().has(reject) or ids.has(reject.letter.id)
+    }
+}
+
 // Puts rejects into the finished mail by hand.
 pub fn Job.file(edit self, ids: [Int]) {
+  claim if fails { identical(self, old self) }
+  claim succeeds == (old self).can_file(ids)
+  claim if succeeds { @has_filed(old self, ids) }
+
   @check_mail_in_order()
   var named = List<Letter>(), left = @rejects()
   for at, id in ids {
+    invariant @can_file(ids[..at])
+    invariant named.map(letter => Int(letter.id)) == ids[..at]
+    invariant every reject in left { @all_rejects().has(reject) }
+    invariant every reject in @all_rejects() { left.has(reject) or ids[..at].has(reject.letter.id) }
+    invariant every letter: Letter {
+      named.count_of(letter) + left.count(reject => reject.letter == letter)
+        == @all_rejects().count(reject => reject.letter == letter)
+    }
+
     if ids[..at].has(id) { fail Refusal.letter_named_twice(id) }
     named.push(left.remove(find_reject(left, id)).letter)
   }
@@ -119,6 +205,10 @@ pub fn Job.file(edit self, ids: [Int]) {
 }
 
 pub fn Job.file_all(edit self) {
+  claim if fails { identical(self, old self) }
+  claim succeeds == ((old self).is_in_order() and (old self).all_rejects().size > 0)
+  claim if succeeds { @all_rejects().size == 0 }
+
   @check_mail_in_order()
   letters = @rejects().map(reject => reject.letter).sorted_by(letter => letter.id)
   if letters.is_empty() { fail Refusal.no_rejects }
@@ -146,6 +236,14 @@ pub fn Job.finished_mail(self) -> List<Letter> {
           + (@earlier_rejects + @sorter.rejects).count(reject => reject.letter == letter)
         == @copies(letter)
     }
+  }
+
+  // Filing leaves the mail in order. At each stop the machine's letters come first, as they came
+  // out, and then those that were filed, as they were named.
+  claim if succeeds and @filed.size > 0 {
+    in_walking_order(result)
+      and @machine_mail() returns sorted
+      and keeps_ties(result, sorted + @filed, (a, b) => a.stop < b.stop)
   }
 
   sorted = @machine_mail()

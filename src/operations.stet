@@ -18,6 +18,10 @@ pub fn run(edit job: Job, operation: Operation) -> Text {
   // The trainee is never left waiting for a pass to begin or end.
   claim if succeeds { job.sorter.is_finished() or has_work_left(job) }
 
+  // No work at the machine takes a letter from the rejects, cures one or files one.
+  claim (old job).all_rejects().is_prefix_of(job.all_rejects())
+  claim identical(job.sorter.cured, old job.sorter.cured) and job.filed == old job.filed
+
   // The trainee is told of each new report, and only FEED makes one.
   claim if succeeds and operation is :feed(_) {
     new_report_lines(old job, job).is_prefix_of(result.bytes)
@@ -75,7 +79,7 @@ pub spec fn has_carried_out(earlier: Job, job: Job, operation: Operation) -> Boo
 }
 
 // Whether there's a letter to run, a jam to clear, a bin to sweep or a tray that can be fed.
-spec fn has_work_left(job: Job) -> Bool {
+pub spec fn has_work_left(job: Job) -> Bool {
   job.sorter.feeder.size > 0
     or job.sorter.jam is not none
     or (any bin in job.sorter.bins { bin.size > 0 })

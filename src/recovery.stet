@@ -1,5 +1,6 @@
 // What the trainee does with the rejects, to get them to their carriers.
 import ./job { Job }
+import ./operations { has_work_left }
 import ./protocol { Recovery }
 import ./reports
 import ./routes { Routes }
@@ -8,6 +9,21 @@ import ./routes { Routes }
 pub fn run(edit job: Job, routes: Routes, recovery: Recovery) -> Text {
   claim job.continues(old job)
   claim if fails { identical(job, old job) }
+
+  // Whatever the rules allow is accepted and done, and nothing else is.
+  claim succeeds == is_allowed(old job, routes, recovery)
+  claim if succeeds { has_carried_out(old job, job, recovery) }
+
+  // None of this changes a report of a misplaced tray, or the mail that the machine has finished.
+  claim job.sorter.misplaced == old job.sorter.misplaced
+  claim if (old job).machine_mail() returns before {
+    job.machine_mail() returns after and after == before
+  }
+
+  // The trainee is never left waiting for a pass to begin or end.
+  claim if (old job).sorter.is_finished() or has_work_left(old job) {
+    job.sorter.is_finished() or has_work_left(job)
+  }
 
   match recovery {
     :refeed(ids) => {
@@ -28,5 +44,27 @@ pub fn run(edit job: Job, routes: Routes, recovery: Recovery) -> Text {
       job.file_all()
       reports.filed(job, earlier)
     }
+  }
+}
+
+pub spec fn is_allowed(job: Job, routes: Routes, recovery: Recovery) -> Bool {
+  match recovery {
+    :refeed(ids) => job.can_refeed(ids)
+    :key(id, address) => job.returnable(id) is some(reject)
+      and reject.mishap is :unreadable
+      and address is some(typed)
+      and routes.stops.get(reject.letter.stop) is some(stop)
+      and stop.has_address(typed)
+    :file(ids) => job.can_file(ids)
+    :file_all => job.is_in_order() and job.all_rejects().size > 0
+  }
+}
+
+pub spec fn has_carried_out(earlier: Job, job: Job, recovery: Recovery) -> Bool {
+  match recovery {
+    :refeed(ids) => job.has_sent_back(earlier, ids)
+    :key(id, _) => job.has_sent_back(earlier, [id])
+    :file(ids) => job.has_filed(earlier, ids) and job.is_in_order()
+    :file_all => job.all_rejects().size == 0 and job.is_in_order()
   }
 }

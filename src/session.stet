@@ -53,6 +53,37 @@ pub fn Session.respond(edit self, line: [u8]) -> Text {
       and if succeeds and @job is some(job) { operations.has_carried_out(earlier, job, operation) }
   }
 
+  // The same goes for what the rules allow with the rejects.
+  claim if protocol.parse(line) returns :recover(action) {
+    succeeds == (old @job is some(earlier) and recovery.is_allowed(earlier, old @routes, action))
+      and if succeeds and old @job is some(earlier) and @job is some(job) {
+        recovery.has_carried_out(earlier, job, action)
+      }
+  }
+
+  // No other command takes a letter from the rejects, cures one or files one.
+  claim if protocol.parse(line) returns command
+      and command is not :recover(_)
+      and @job is some(job) {
+    match old @job {
+      some(earlier) => earlier.all_rejects().is_prefix_of(job.all_rejects())
+        and identical(job.sorter.cured, earlier.sorter.cured)
+        and job.filed == earlier.filed
+      none => job.sorter.cured.size == 0 and job.filed.size == 0
+    }
+  }
+
+  // An unreadable letter is only cured by a KEY that names it.
+  claim if old @job is some(earlier) and @job is some(job) {
+    every id: Size {
+      if @mail.flaws.get(id) is some(:unreadable)
+          and job.sorter.cured.has(id)
+          and not earlier.sorter.cured.has(id) {
+        protocol.parse(line) returns :recover(:key(keyed, _)) and keyed == id
+      }
+    }
+  }
+
   // The console is told of each tray that FEED finds misplaced.
   claim if succeeds and protocol.parse(line) returns :operate(:feed(_)) {
     old @job is some(earlier)
@@ -186,6 +217,12 @@ fn Session.finished_mail(self) -> List<Letter> {
           + (job.earlier_rejects + job.sorter.rejects).count(reject => reject.letter == letter)
         == 1
     }
+  }
+
+  // Filing leaves the mail in order, and once no reject is left it has every letter, once.
+  claim if succeeds and @job is some(job) and job.filed.size > 0 { in_walking_order(result) }
+  claim if succeeds and @job is some(job) and job.all_rejects().size == 0 {
+    every letter in @mail.letters { result.count_of(letter) == 1 }
   }
 
   // No carrier gets a letter that wasn't loaded. One that's still unreadable or jams was filed.

@@ -208,6 +208,10 @@ pub fn Sorter.clear_jam(edit self) {
   @jam = none
 }
 
+pub spec fn with_id(rejects: [Reject], id: Int) -> Reject? {
+  rejects.first_where(reject => reject.letter.id == id)
+}
+
 // Returns where a letter is among these rejects.
 pub fn find_reject(rejects: [Reject], id: Int) -> Size {
   rejects.find_where(reject => reject.letter.id == id) else fail Refusal.not_reject(id)
@@ -216,6 +220,27 @@ pub fn find_reject(rejects: [Reject], id: Int) -> Size {
 // Puts a reject at the back of the feeder. If its own flaw was the cause, it loses that flaw.
 pub fn Sorter.send_back(edit self, id: Int) {
   require @pass is :first
+  claim if fails { identical(self, old self) }
+  claim succeeds == (with_id(old @rejects, id) is not none)
+  claim every other: Int {
+    other == id or with_id(@rejects, other) == with_id(old @rejects, other)
+  }
+
+  claim if succeeds {
+    (old @rejects).find_where(reject => reject.letter.id == id) is some(at)
+      and @rejects == (old @rejects).without(at)
+      and @feeder.items() == (old @feeder).items() + [(old @rejects)[at].letter]
+      and every other: Size {
+        @cured.has(other)
+          == ((old @cured).has(other) or (other == id and (old @rejects)[at].carried_by is none))
+      }
+  }
+
+  prove every other: Int {
+    every at, reject in @rejects {
+      reject.letter.id == other or with_id(@rejects.without(at), other) == with_id(@rejects, other)
+    }
+  }
 
   reject = @rejects.remove(find_reject(@rejects, id))
   if reject.carried_by is none { @cured.add(reject.letter.id) }
