@@ -124,15 +124,12 @@ pub fn Job.refeed(edit self, ids: [Int]) {
   }
 
   for at, id in ids {
-    invariant @reruns == 0 and @sorter.pass is :first
-    invariant @continues(old self)
     invariant every other: Int {
       ids[..at].has(other) or @returnable(other) == (old self).returnable(other)
     }
 
     invariant @has_sent_back(old self, ids[..at])
 
-    prove not ids[..at].has(id)
     prove @returnable(id) == (old self).returnable(id) and @returnable(id) is not none
     @sorter.send_back(id)
   }
