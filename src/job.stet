@@ -1,4 +1,4 @@
-// One load of mail, from its first run through the sorter to its last rerun.
+// One load of mail, from its first run through the sorter until its rejects are filed.
 import ./batch
 import ./mail { Letter, Mail, in_walking_order }
 import ./refusal { Refusal }
@@ -12,9 +12,8 @@ pub type Job {
 
   // During a rerun, the finished mail with gaps for the letters that are in the sorter.
   pub readonly kept: List<Letter?> = [],
-  // Those that a rerun or filing took over from the sorter.
-  pub readonly earlier_rejects: List<Reject> = [],
-  pub readonly filed: List<Letter> = [],  // In the order that they were filed.
+  pub readonly earlier_rejects: List<Reject> = [],  // A rerun or FILE takes these from the sorter.
+  pub readonly filed: List<Letter> = [],            // In the order that they were filed.
   pub readonly reruns: Size = 0,
 }
   claim if @reruns == 0 { @kept.size == 0 }

@@ -13,7 +13,7 @@ pub const options: listener.Options = listener.Options {
   request_read_timeout: 60s,
   shutdown_timeout: 4s,
   files_per_connection: 0,
-  memory_per_connection: 48 << 20,  // The largest exercise was measured at about 45 MB.
+  memory_per_connection: 48 << 20,  // The largest exercise was measured at about 48 MB.
   limits: tasks.Limits { cpu: :per_slice(10s), memory: 64 << 20 },
 }
 
