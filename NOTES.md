@@ -1,7 +1,7 @@
 # Notes
 
 ## Open questions
-None.
+- Should UNFEED report the trays that it leaves out of sequence? After `FEED 1 2` and `UNFEED 1`, tray 2 will run ahead of tray 1, though it was in sequence when it was fed. The ticket only speaks of dropping reports, but then the mail would be spoiled with no warning, against rules 1 and 4. So for now UNFEED reports tray 2 at once, while it can still be taken back too.
 
 ## Rules that must always hold
 1. If I feed the trays back in order, each route's letters come out in exact delivery order.
@@ -14,6 +14,8 @@ None.
 8. Whatever went wrong, I can end with every letter that I loaded in the finished mail, once, in exact delivery order.
 9. Refeeding, keying and filing never put a letter out of order, lose one or count one twice.
 10. A reject stays a reject until I refeed, key or file it, and the machine never sorts an unreadable letter that I haven't keyed.
+11. A tray that I take back holds just the letters that it held when I fed it, in the same order.
+12. Taking a tray back never touches a letter that has already left the feeder.
 
 ## Other rules
 - All the routes share one plan, and come out one after another in the order that they were loaded. A letter that's among another route's mail is out of place.
@@ -33,7 +35,11 @@ None.
 - A misplaced tray doesn't stop the machine. It's reported and then run, so that the trainee sees what it does to the mail.
 - When a tray is fed late, each tray that went ahead of it is to blame. So `FEED 2 3 4 1` reports trays 2, 3 and 4 as ahead of 1.
 - A misplaced tray's report names the tray that was due, which is the first that was swept of those waiting from the lowest bin.
-- Trays from the same bin can go back in any order. A tray that's been fed can't be taken back.
+- Trays from the same bin can go back in any order.
+- A fed tray can be taken back in any second pass, until one of its letters leaves the feeder. A letter that a double carries off has left, and one that's waiting for a full bin hasn't.
+- A tray that's taken back waits in its old place, and loses its own report. Other trays keep theirs, with the same wording.
+- Once all the trays named are back, UNFEED reports each fed tray that's now ahead of one from a lower bin, in the order fed, unless it has a report already.
+- UNFEED checks the stage first, and then each tray in the order named.
 - The batch is the letters that stand where another stop's letter belongs. They're pulled from the finished mail, run through both passes, and put back into the gaps that they left.
 - A misplaced tray that happened to leave the mail in order gives an empty batch, and RERUN is then refused.
 - A rerun has no flaws. Its trays are numbered from 1 again, and STATUS lists only its own misplaced trays.
