@@ -17,6 +17,7 @@ fn line_for(command: Command) -> Text {
     :work(:sweep_all) => "SWEEP"
     :work(:clear) => "CLEAR"
     :work(:feed(trays)) => "FEED {spaced(trays)}"
+    :work(:unfeed(trays)) => "UNFEED {spaced(trays)}"
     :work(:rerun) => "RERUN"
     :refeed(ids) => "REFEED {spaced(ids)}"
     :key(id, address) => "KEY {id} {address}"
@@ -100,6 +101,12 @@ fn random_work(edit rng: Rng, model: Model) -> Work {
   }
 }
 
+// The trays that were fed last are the likeliest to be whole.
+fn random_unfeed(edit rng: Rng, model: Model) -> Work {
+  latest = model.fed.last_items(1 + rng.below(4))
+  :unfeed(random_numbers(edit rng, latest.map(fed => fed.tray.number)))
+}
+
 fn random_recovery(edit rng: Rng, model: Model) -> Command {
   ids = random_numbers(edit rng, model.rejects().map(piece => piece.id))
   match rng.below(14) {
@@ -114,8 +121,9 @@ fn random_recovery(edit rng: Rng, model: Model) -> Command {
   }
 }
 
-// Returns the commands and their replies.
-fn compare_exercise(seed: Int) -> Text {
+// Returns the commands and their replies. A trainee who has doubts keeps taking trays back, and so
+// seldom gets as far as a rerun.
+fn compare_exercise(seed: Int, has_doubts: Bool) -> Text {
   var rng = random.new(seed), comparison = Comparison {}
   houses = 2 + rng.below(10)
   eagerness = rng.below(4)  // An eager trainee makes more rejects, and tries more with them.
@@ -128,6 +136,10 @@ fn compare_exercise(seed: Int) -> Text {
       else => :work(random_work(edit rng, comparison.model))
     })
 
+    if has_doubts and rng.below(if comparison.model.fed.is_empty() { 20 } else { 3 }) == 0 {
+      comparison.send(:work(random_unfeed(edit rng, comparison.model)))
+    }
+
     for _ in 0..eagerness {
       if rng.below(4) == 0 { comparison.send(random_recovery(edit rng, comparison.model)) }
     }
@@ -138,12 +150,17 @@ fn compare_exercise(seed: Int) -> Text {
 }
 
 test "every reply is the model's, and a refused command changes nothing" (seed: Int) {
-  _ = compare_exercise(seed)
+  _ = compare_exercise(seed, has_doubts: false)
+}
+
+test "the same holds when trays are taken back" (seed: Int) {
+  _ = compare_exercise(seed, has_doubts: true)
 }
 
 // Without this, a change to the odds above could leave the comparison with little to compare.
 test "the random exercises meet every kind of event and refusal" {
-  transcripts = List.filled_by(40, seed => compare_exercise(seed))
+  transcripts = List.filled_by(40, seed => compare_exercise(seed, has_doubts: false))
+    + List.filled_by(40, seed => compare_exercise(seed, has_doubts: true))
   wanted = [
     "ERR usage",
     "ERR no-route",
@@ -188,6 +205,13 @@ test "the random exercises meet every kind of event and refusal" {
   expect feeds.any(exchange => exchange.contains("ERR duplicate"))
 
   outcomes = [
+    ("UNFEED", "\nOK"),
+    ("UNFEED", "ERR not-started"),
+    ("UNFEED", "ERR first-pass"),
+    ("UNFEED", "ERR finished"),
+    ("UNFEED", "ERR not-fed"),
+    ("UNFEED", "ERR tray-begun"),
+    ("UNFEED", "ERR duplicate"),
     ("REFEED", "\nOK"),
     ("REFEED", "ERR duplicate"),
     ("REFEED", "ERR wrong-kind"),

@@ -8,7 +8,7 @@ pub type Load =
   | letter(Text)
   | flaw(id: Int, kind: Text)
 
-pub type Work = start | sweep(Int) | sweep_all | clear | feed(List<Int>) | rerun
+pub type Work = start | sweep(Int) | sweep_all | clear | feed(List<Int>) | unfeed(List<Int>) | rerun
 
 pub type Command =
   | load(Load)
@@ -39,6 +39,7 @@ pub data Piece {
 }
 
 pub data Tray { number: Int, bin: Int }
+pub data FedTray { tray: Tray, ids: List<Int> }
 
 pub type Model {
   bins: Int = 4,
@@ -48,6 +49,7 @@ pub type Model {
   pieces: List<Piece> = [],  // In the order that they came to where they are.
   pass: Int = 0,             // This is 0 until the first START.
   pub readonly rack: List<Tray> = [],
+  pub readonly fed: List<FedTray> = [],
   misplaced: List<Text> = [],
   reruns: Int = 0,
   kept: List<Piece?> = [],  // What a rerun left of the finished mail. These aren't in `pieces`.
@@ -190,6 +192,7 @@ fn Model.work(edit self, work: Work) -> List<Text> {
     :sweep_all => @sweep(List.filled_by(@bins, at => at + 1), edit lines)
     :clear => @clear(edit lines)
     :feed(trays) => @feed(trays, edit lines)
+    :unfeed(trays) => @unfeed(trays, edit lines)
     :rerun => @rerun()
   }
 
@@ -323,7 +326,33 @@ fn Model.feed(edit self, numbers: [Int], edit lines: List<Text>) -> Text {
     }
 
     @rack.retain(other => other != tray)
+    @fed.push(FedTray { tray, ids: @pile("tray-{tray.number}").map(piece => piece.id) })
     @move(@pile("tray-{tray.number}"), "feeder")
+  }
+
+  "feeder {@count("feeder")}"
+}
+
+fn Model.still_on_feeder(self, fed: FedTray) -> List<Piece> {
+  @pile("feeder").filter(piece => fed.ids.has(piece.id))
+}
+
+fn Model.unfeed(edit self, numbers: [Int], edit lines: List<Text>) -> Text {
+  refuse_if(@pass == 1, "first-pass")
+  var named = List<FedTray>()
+  for number in numbers {
+    fed = @fed.first_where(fed => fed.tray.number == number) else fail Refused { code: "not-fed" }
+    refuse_if(@still_on_feeder(fed).size < fed.ids.size, "tray-begun")
+    refuse_if(named.has(fed), "duplicate")
+    named.push(fed)
+  }
+
+  for fed in named {
+    @move(@still_on_feeder(fed), "tray-{fed.tray.number}")
+    @fed.retain(other => other != fed)
+    @rack = (@rack + [fed.tray]).sorted_by(tray => tray.number)
+    @misplaced.retain(report => not report.starts_with("misplaced tray {fed.tray.number} "))
+    lines.push(@tray_line(fed.tray))
   }
 
   "feeder {@count("feeder")}"
@@ -373,6 +402,7 @@ fn Model.rerun(edit self) -> Text {
   }
 
   @pass = 1
+  @fed = []
   @misplaced = []
   @reruns += 1
   "feeder {@count("feeder")}"

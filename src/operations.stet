@@ -27,7 +27,8 @@ pub fn run(edit job: Job, operation: Operation) -> Text {
     new_report_lines(old job, job).is_prefix_of(result.bytes)
   }
 
-  claim operation is :feed(_) | :rerun or job.sorter.misplaced == old job.sorter.misplaced
+  claim operation is :feed(_) | :unfeed(_) | :rerun
+    or job.sorter.misplaced == old job.sorter.misplaced
 
   if job.sorter.is_finished() and operation is not :rerun { fail Refusal.finished }
 
@@ -37,6 +38,7 @@ pub fn run(edit job: Job, operation: Operation) -> Text {
     :sweep(bin) => sweep(edit job, [bin], edit events)
     :sweep_all => sweep(edit job, job.sorter.bins_with_mail(), edit events)
     :feed(trays) => feed(edit job, trays, edit events)
+    :unfeed(trays) => unfeed(edit job, trays, edit events)
     :clear => {
       job.clear_jam()
       events.add(reject_line(job.sorter.rejects[job.sorter.rejects.size - 1]))
@@ -62,6 +64,7 @@ pub spec fn is_ready_for(job: Job, operation: Operation) -> Bool {
     :sweep(bin) => job.sorter.has_mail_in(bin)
     :sweep_all => any bin in job.sorter.bins { bin.size > 0 }
     :feed(trays) => not job.sorter.is_finished() and can_feed_all(job, trays)
+    :unfeed(trays) => not job.sorter.is_finished() and job.sorter.can_unfeed(trays)
     :clear => job.sorter.jam is not none
     :rerun => job.finished_mail() returns finished and not in_walking_order(finished)
   }
@@ -73,6 +76,7 @@ pub spec fn has_carried_out(earlier: Job, job: Job, operation: Operation) -> Boo
     :sweep(bin) => not job.sorter.has_mail_in(bin)
     :sweep_all => every bin: Size { not job.sorter.has_mail_in(bin) }
     :feed(trays) => every number in trays { not job.sorter.can_feed(number) }
+    :unfeed(trays) => every number in trays { job.sorter.can_feed(number) }
     :clear => job.sorter.jam is none
     :rerun => job.reruns == earlier.reruns + 1
   }
@@ -178,5 +182,14 @@ fn feed(edit job: Job, trays: [Int], edit events: Text) -> Text {
   for number in trays { job.feed_tray(number) }
 
   events.add(reports.misplaced_lines(job.sorter.misplaced[earlier..]))
+  "feeder {job.sorter.feeder.size}"
+}
+
+fn unfeed(edit job: Job, trays: [Int], edit events: Text) -> Text {
+  job.unfeed(trays)
+  for number in trays {
+    events.add(reports.tray_line(job.sorter.rack[job.sorter.find_tray(number)]))
+  }
+
   "feeder {job.sorter.feeder.size}"
 }

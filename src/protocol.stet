@@ -21,6 +21,7 @@ pub type Operation =
   | sweep(bin: Size)  // The bin is counted from 0.
   | sweep_all
   | feed(trays: List<Int>)
+  | unfeed(trays: List<Int>)
   | clear
   | rerun
 
@@ -44,6 +45,7 @@ table Verb | usage: Str {
   start    | "START"
   sweep    | "SWEEP [bin]"
   feed     | "FEED tray [tray ...]"
+  unfeed   | "UNFEED tray [tray ...]"
   clear    | "CLEAR"
   refeed   | "REFEED letter [letter ...]"
   key      | "KEY letter address"
@@ -85,6 +87,7 @@ fn parse_arguments(verb: Verb, arguments: [Str]) -> Command? {
     (:sweep, []) => :operate(:sweep_all)
     (:sweep, [bin]) => :operate(:sweep(try Size.of((try parse_number(bin)) - 1)))
     (:feed, [_, ..]) => :operate(:feed(try parse_numbers(arguments)))
+    (:unfeed, [_, ..]) => :operate(:unfeed(try parse_numbers(arguments)))
     (:clear, []) => :operate(:clear)
     (:rerun, []) => :operate(:rerun)
     (:refeed, [_, ..]) => :recover(:refeed(try parse_numbers(arguments)))

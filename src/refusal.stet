@@ -16,6 +16,9 @@ pub type Refusal =
   | first_pass_unfinished
   | no_such_tray(Int)
   | tray_named_twice(Int)
+  | not_fed(Int)
+  | tray_begun(Int)
+  | tray_taken_twice(Int)
   | no_such_letter(Int)
   | no_jam
   | no_mail
@@ -52,6 +55,9 @@ pub fn Refusal.reply(self) -> Text {
     :first_pass_unfinished => "first-pass run all the mail, clear any jam and sweep every bin first"
     :no_such_tray(number) => "no-such-tray tray {number} isn't on the rack"
     :tray_named_twice(number) => "duplicate tray {number} can only be fed once"
+    :not_fed(number) => "not-fed tray {number} hasn't been fed"
+    :tray_begun(number) => "tray-begun a letter from tray {number} has already left the feeder"
+    :tray_taken_twice(number) => "duplicate tray {number} can only be named once"
     :no_such_letter(id) => "no-such-letter letter {id} hasn't been loaded"
     :no_jam => "no-jam there's nothing to clear"
     :no_mail => "no-mail load some letters first"

@@ -441,6 +441,7 @@ test "HELP lists the commands" {
   var session = Session.new()
   help = session.ask("help")
   expect help.contains("\nusage FEED tray [tray ...]\n") and help.ends_with("\nOK")
+  expect help.contains("\nusage UNFEED tray [tray ...]\n")
   usage = each("REJECTS", "REFEED letter [letter ...]", "KEY letter address", "FILE [letter ...]")
   expect help.contains("\nusage {usage}\n")
 }
@@ -667,4 +668,95 @@ test "a misplaced tray that did no harm doesn't hold up filing, and is still rec
   session.tell(["FLAW 3 unreadable", "START", "SWEEP", "FEED 2 1", "START", "SWEEP"])
   expect session.ask("FILE 3") == "filed letter 3 place 2\nOK letters 3 rejects 0"
   expect session.ask("STATUS").contains("\nmisplaced tray 2 ahead-of 1\n")
+}
+
+test "a misplaced tray is taken back, and fed again in its turn" {
+  var session = session_with_flaws([])
+  session.tell(["START", "SWEEP"])
+  session.play("""
+    > FEED 2
+    misplaced tray 2 ahead-of 1
+    OK feeder 2
+    > UNFEED 2
+    tray 2 bin 2 letters 2
+    OK feeder 0
+    """)
+  expect not session.ask("STATUS").contains("misplaced")
+  expect session.ask("LETTERS").contains("\nletter 2 at tray-2 stop 2 route elm address B\n")
+  expect session.ask("FEED 1 2") == "OK feeder 4"
+  session.tell(["START", "SWEEP"])
+  expect session.finished_ids() == [3, 2, 4, 1]
+}
+
+test "UNFEED checks the stage and then each tray, and the trays go back to their old places" {
+  var session = session_with_flaws([])
+  expect session.refusal(each("UNFEED", "UNFEED 1 two")) == "usage"
+  expect session.refusal("UNFEED 1") == "not-started"
+  session.tell(["START"])
+  expect session.refusal("UNFEED 1") == "first-pass"
+  session.tell(["SWEEP"])
+  expect session.refusal("UNFEED 1") == "not-fed"
+  session.tell(["FEED 1 2"])
+  expect session.refusal(each("UNFEED 2 2", "UNFEED 2 2 9")) == "duplicate"
+  expect session.refusal(each("UNFEED 2 9", "UNFEED 2 9 2", "UNFEED 0 0")) == "not-fed"
+  session.play("""
+    > UNFEED 2 1
+    tray 2 bin 2 letters 2
+    tray 1 bin 1 letters 2
+    OK feeder 0
+    > STATUS
+    bin 1 letters 0
+    bin 2 letters 0
+    tray 1 bin 1 letters 2
+    tray 2 bin 2 letters 2
+    OK second-pass reruns 0 feeder 0 jam 0 bins 0 trays 4 shelves 0 rejects 0
+    """)
+}
+
+test "during a jam, the tray behind the one that jammed can be taken back" {
+  var session = session_with_flaws(["1 jam2"])
+  session.tell(["START", "SWEEP", "FEED 1 2"])
+  expect session.ask("START") == "OK jam letter 1 feeder 3"
+  expect session.refusal("UNFEED 2 1") == "tray-begun"
+  expect session.ask("UNFEED 2") == "tray 2 bin 2 letters 2\nOK feeder 1"
+  session.tell(["CLEAR", "FEED 2", "START", "SWEEP"])
+  expect session.finished_ids() == [3, 2, 4]
+}
+
+test "a tray that has been run can't be taken back, and keeps its report" {
+  var session = session_with_flaws([])
+  session.tell(["START", "SWEEP", "FEED 2", "START"])
+  expect session.refusal("UNFEED 2") == "tray-begun"
+  expect session.ask("STATUS").contains("\nmisplaced tray 2 ahead-of 1\n")
+  session.tell(["FEED 1", "START", "SWEEP"])
+  expect session.refusal("UNFEED 1") == "finished"
+}
+
+test "a rerun's trays can be taken back, and the run before it is forgotten" {
+  var session = session_with_flaws([])
+  session.tell(["START", "SWEEP", "FEED 2 1", "START"])
+  expect session.ask("SWEEP").contains("\nfinished letters 4 batch 2\n")
+  session.tell(["RERUN", "START", "SWEEP"])
+  expect session.refusal("UNFEED 2") == "not-fed"
+  session.tell(["FEED 2 1"])
+  expect session.ask("UNFEED 2") == "tray 2 bin 2 letters 1\nOK feeder 1"
+  expect session.ask("FEED 2") == "OK feeder 2"
+  session.tell(["START", "SWEEP"])
+  expect session.finished_ids() == [3, 4, 2, 1]
+  expect session.ask("RESULT").ends_with("\nOK letters 4 batch 0")
+}
+
+test "a tray has begun if a double carried its first letter off" {
+  var session = session_with_mail(2, [1, 1, 3, 4, 2])
+  session.tell(["FLAW 3 double2", "START", "SWEEP", "START", "SWEEP", "FEED 1 2 3"])
+  expect session.ask("START").ends_with("letter 4 doubled\nfull bin 1\nOK bin-full bin 1 feeder 1")
+  expect session.refusal("UNFEED 3") == "tray-begun"
+}
+
+test "a tray hasn't begun if its first letter is waiting for a full bin" {
+  var session = session_with_mail(1, [1, 2])
+  session.tell(["START", "SWEEP", "FEED 1 2"])
+  expect session.ask("START").ends_with("OK bin-full bin 1 feeder 1")
+  expect session.refusal("UNFEED 1") == "tray-begun"
+  expect session.ask("UNFEED 2") == "tray 2 bin 2 letters 1\nOK feeder 0"
 }

@@ -37,6 +37,10 @@ pub type Sorter {
   pub readonly rack: List<Tray> = [],        // The trays that are waiting to be fed back.
   pub readonly shelves: List<List<Letter>>,  // What each bin has yielded in the second pass.
   pub readonly misplaced: List<Misplaced> = [],
+
+  // A record of the trays as they were fed, in that order, without those that were taken back.
+  // In the second pass the feeder holds the last of these letters.
+  pub readonly fed: List<Tray> = [],
 }
   claim @bins.size == @plan.bins and @shelves.size == @plan.bins
 
@@ -55,7 +59,7 @@ pub type Sorter {
 
   // The order of the letters on the feeder decides exactly which are rejected, and why. Stopping
   // for a jam or a full bin makes no difference.
-  claim every method except [feed_tray, send_back, give_up_rejects] {
+  claim every method except [feed_tray, unfeed, send_back, give_up_rejects] {
     @rejects_due() == (old self).rejects_due()
   }
 
@@ -70,9 +74,9 @@ pub type Sorter {
   claim if @pass is :second { all_get_through(@flaws, @cured, :first, @feeder.items()) }
   claim every shelf in @shelves { all_get_through(@flaws, @cured, :second, shelf) }
 
-  // A report of a misplaced tray is only made as a tray is fed, and is never withdrawn.
-  claim every method except [feed_tray] { @misplaced == old @misplaced }
-  claim every method { (old @misplaced).is_prefix_of(@misplaced) }
+  // A report of a misplaced tray is only made as a tray is fed, and only UNFEED withdraws one.
+  claim every method except [feed_tray, unfeed] { @misplaced == old @misplaced }
+  claim every method except [unfeed] { (old @misplaced).is_prefix_of(@misplaced) }
 
   // No two trays on the rack have the same number.
   claim every j in 0..@rack.size {
@@ -346,7 +350,57 @@ pub fn Sorter.feed_tray(edit self, number: Int) {
   }
 
   push_all(edit @feeder, tray.letters)
+  @fed.push(tray)
 }
+
+// Whether these trays have been fed, and none of their letters has left the feeder.
+pub spec fn Sorter.can_unfeed(self, numbers: [Int]) -> Bool {
+  @pass is :second and every j, number in numbers {
+    not numbers[..j].has(number) and any at, tray in @fed {
+      tray.number == number and letter_count(@fed[at..]) <= @feeder.size
+    }
+  }
+}
+
+// Takes trays off the feeder, wherever they are on it, and puts them back on the rack.
+pub fn Sorter.unfeed(edit self, numbers: [Int]) {
+  if @pass is :first { fail Refusal.first_pass_unfinished }
+
+  // All the trays are checked first, so that a refusal takes none of them back.
+  begun = @trays_begun()
+  for at, number in numbers {
+    place = @fed.find_where(tray => tray.number == number) else fail Refusal.not_fed(number)
+    if place < begun { fail Refusal.tray_begun(number) }
+    if numbers[..at].has(number) { fail Refusal.tray_taken_twice(number) }
+  }
+
+  // Every whole tray is lifted off, and those that weren't named go back on in the same order.
+  lifted = @fed.split_off(begun)
+  for _ in 0..letter_count(lifted) { @feeder.pop_back() }
+  for tray in take lifted {
+    if numbers.has(tray.number) {
+      @rack.insert(@rack.partition_point(other => other.number < tray.number), tray)
+    } else {
+      push_all(edit @feeder, tray.letters)
+      @fed.push(tray)
+    }
+  }
+
+  @misplaced.retain(report => not numbers.has(report.tray))
+}
+
+// How many of the fed trays have had a letter leave the feeder. They're the first that were fed.
+fn Sorter.trays_begun(self) -> Size {
+  var left = @feeder.size
+  for at, tray in reverse @fed {
+    if tray.letters.size > left { return at + 1 }
+    left -= tray.letters.size
+  }
+
+  0
+}
+
+fn letter_count(trays: [Tray]) -> Int { trays.sum(tray => tray.letters.size) }
 
 fn push_all(edit feeder: Deque<Letter>, letters: [Letter]) {
   claim feeder.items() == (old feeder).items() + letters
