@@ -86,7 +86,7 @@ A command is one line of UTF-8, of up to 1,024 bytes, so hundreds of trays or re
 | `SWEEP [bin]` | Empties one bin, or all. In pass 1 each makes a tray, and in pass 2 its letters go to the carriers' shelves. |
 | `CLEAR` | Takes a jammed letter out. |
 | `FEED tray [tray ...]` | Puts trays on the feeder for pass 2, and reports those that are misplaced. |
-| `UNFEED tray [tray ...]` | Takes fed trays back off the feeder, if none of their letters has left it, and drops their reports. |
+| `UNFEED tray [tray ...]` | Takes fed trays back off the feeder, if none of their letters has left it, and drops their reports. It then reports any tray that's left ahead of one from a lower bin. |
 | `RERUN` | Puts the batch on the feeder for two more passes, after which it goes back into the gaps that it left. |
 
 | With the rejects | |

@@ -206,6 +206,7 @@ test "the random exercises meet every kind of event and refusal" {
 
   outcomes = [
     ("UNFEED", "\nOK"),
+    ("UNFEED", "\nmisplaced"),
     ("UNFEED", "ERR not-started"),
     ("UNFEED", "ERR first-pass"),
     ("UNFEED", "ERR finished"),

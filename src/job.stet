@@ -3,8 +3,8 @@ import ./batch
 import ./mail { Letter, Mail, in_walking_order }
 import ./refusal { Refusal }
 import ./sorter {
-  Halt, Reject, Sorter, SweptTo, all_get_through, find_reject, gets_through, have_true_reasons,
-  with_id,
+  Halt, Misplaced, Reject, Sorter, SweptTo, all_get_through, find_reject, gets_through,
+  have_true_reasons, with_id,
 }
 
 pub type Job {
@@ -73,7 +73,7 @@ pub fn Job.clear_jam(edit self) { @sorter.clear_jam() }
 pub fn Job.sweep(edit self, bin: Size) -> SweptTo { @sorter.sweep(bin) }
 pub fn Job.try_second_pass(edit self) -> Bool { @sorter.try_second_pass() }
 pub fn Job.feed_tray(edit self, number: Int) { @sorter.feed_tray(number) }
-pub fn Job.unfeed(edit self, numbers: [Int]) { @sorter.unfeed(numbers) }
+pub fn Job.unfeed(edit self, numbers: [Int]) -> List<Misplaced> { @sorter.unfeed(numbers) }
 
 pub spec fn Job.all_rejects(self) -> [Reject] { @earlier_rejects + @sorter.rejects }
 

@@ -355,6 +355,15 @@ fn Model.unfeed(edit self, numbers: [Int], edit lines: List<Text>) -> Text {
     lines.push(@tray_line(fed.tray))
   }
 
+  due = @rack.sorted_by(other => (other.bin, other.number))[0]
+  for fed in @fed {
+    blame = "misplaced tray {fed.tray.number} "
+    if fed.tray.bin > due.bin and not @misplaced.any(report => report.starts_with(blame)) {
+      @misplaced.push("{blame}ahead-of {due.number}")
+      lines.push("{blame}ahead-of {due.number}")
+    }
+  }
+
   "feeder {@count("feeder")}"
 }
 

@@ -22,7 +22,7 @@ pub fn run(edit job: Job, operation: Operation) -> Text {
   claim (old job).all_rejects().is_prefix_of(job.all_rejects())
   claim identical(job.sorter.cured, old job.sorter.cured) and job.filed == old job.filed
 
-  // The trainee is told of each new report, and only FEED makes one.
+  // The trainee is told of each new report, and only FEED and UNFEED make one.
   claim if succeeds and operation is :feed(_) {
     new_report_lines(old job, job).is_prefix_of(result.bytes)
   }
@@ -186,10 +186,11 @@ fn feed(edit job: Job, trays: [Int], edit events: Text) -> Text {
 }
 
 fn unfeed(edit job: Job, trays: [Int], edit events: Text) -> Text {
-  job.unfeed(trays)
+  added = job.unfeed(trays)
   for number in trays {
     events.add(reports.tray_line(job.sorter.rack[job.sorter.find_tray(number)]))
   }
 
+  events.add(reports.misplaced_lines(added))
   "feeder {job.sorter.feeder.size}"
 }

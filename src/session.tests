@@ -760,3 +760,46 @@ test "a tray hasn't begun if its first letter is waiting for a full bin" {
   expect session.refusal("UNFEED 1") == "tray-begun"
   expect session.ask("UNFEED 2") == "tray 2 bin 2 letters 1\nOK feeder 0"
 }
+
+test "a tray that's left ahead of one that was taken back is reported at once" {
+  var session = session_with_flaws([])
+  session.tell(["START", "SWEEP", "FEED 1 2"])
+  session.play("""
+    > UNFEED 1
+    tray 1 bin 1 letters 2
+    misplaced tray 2 ahead-of 1
+    OK feeder 2
+    """)
+
+  var heedless = copy session
+  expect heedless.ask("FEED 1") == "OK feeder 4"
+  heedless.tell(["START", "SWEEP"])
+  expect heedless.finished_ids() == [2, 4, 3, 1]
+  expect heedless.ask("STATUS").contains("\nmisplaced tray 2 ahead-of 1\n")
+
+  session.tell(["UNFEED 2", "FEED 1 2", "START", "SWEEP"])
+  expect session.finished_ids() == [3, 2, 4, 1]
+  expect not session.ask("STATUS").contains("misplaced")
+}
+
+// Trays 1, 2 and 3 wait from bins 1, 2 and 3, and tray 4 is also from bin 1.
+fn session_with_four_trays() -> Session {
+  var session = session_with_mail(1, [1, 2, 3, 4])
+  session.tell(["SETUP 3 1", "START", "SWEEP", "START", "SWEEP"])
+  session
+}
+
+test "UNFEED blames no tray that it takes back, that's in sequence or that has a report" {
+  (fed, taken) = each(("1 4 2 3", "1 2 3"), ("1 4", "1"), ("1 4 2 3", "3"), ("2 3 1 4", "1"))
+  var session = session_with_four_trays()
+  session.tell(["FEED {fed}"])
+  reports = session.ask("STATUS").count("misplaced")
+  expect not session.ask("UNFEED {taken}").contains("misplaced")
+  expect session.ask("STATUS").count("misplaced") == reports
+}
+
+test "UNFEED's report names the tray that's due once all those named are back" {
+  var session = session_with_four_trays()
+  session.tell(["FEED 4 1 2 3"])
+  expect session.ask("UNFEED 2 4 1").ends_with("\nmisplaced tray 3 ahead-of 1\nOK feeder 1")
+}

@@ -15,7 +15,7 @@ pub data Reject {
   carried_by: Size? = none,  // The id of the double that took it, if its own flaw wasn't the cause.
 }
 
-// A tray that was fed while one from a lower bin was still due. Both are trays' numbers.
+// A fed tray that's ahead of one from a lower bin, which was due first. Both are trays' numbers.
 pub data Misplaced { tray: Size, due: Size }
 
 // Why the feeder stopped.
@@ -74,7 +74,8 @@ pub type Sorter {
   claim if @pass is :second { all_get_through(@flaws, @cured, :first, @feeder.items()) }
   claim every shelf in @shelves { all_get_through(@flaws, @cured, :second, shelf) }
 
-  // A report of a misplaced tray is only made as a tray is fed, and only UNFEED withdraws one.
+  // A report of a misplaced tray is only made as trays are fed or taken back, and only the latter
+  // withdraws one.
   claim every method except [feed_tray, unfeed] { @misplaced == old @misplaced }
   claim every method except [unfeed] { (old @misplaced).is_prefix_of(@misplaced) }
 
@@ -362,8 +363,9 @@ pub spec fn Sorter.can_unfeed(self, numbers: [Int]) -> Bool {
   }
 }
 
-// Takes trays off the feeder, wherever they are on it, and puts them back on the rack.
-pub fn Sorter.unfeed(edit self, numbers: [Int]) {
+// Takes trays off the feeder, wherever they are on it, and puts them back on the rack. That can
+// leave others out of sequence, so it returns the new reports.
+pub fn Sorter.unfeed(edit self, numbers: [Int]) -> List<Misplaced> {
   if @pass is :first { fail Refusal.first_pass_unfinished }
 
   // All the trays are checked first, so that a refusal takes none of them back.
@@ -387,6 +389,23 @@ pub fn Sorter.unfeed(edit self, numbers: [Int]) {
   }
 
   @misplaced.retain(report => not numbers.has(report.tray))
+  added = missing_reports(@fed, @rack, @misplaced)
+  @misplaced.extend(added)
+  added
+}
+
+// Reports each fed tray that has no report yet, if one from a lower bin is waiting.
+fn missing_reports(fed: [Tray], rack: [Tray], known: [Misplaced]) -> List<Misplaced> {
+  due = rack.min_by(tray => tray.bin) else return []
+  reported = Set.of(known.map(report => report.tray))
+  var added = List<Misplaced>()
+  for tray in fed {
+    if due.bin < tray.bin and not reported.has(tray.number) {
+      added.push(Misplaced { tray: tray.number, due: due.number })
+    }
+  }
+
+  added
 }
 
 // How many of the fed trays have had a letter leave the feeder. They're the first that were fed.

@@ -15,16 +15,21 @@ type Step =
   | clear
   | run_pass
   | feed(TrayChoice)
+  | unfeed(TrayChoice)
   | rerun
   | recover(Way, Small)
 
 data TestLetter { house: House, flaw: Flaw? }
 
+// STATUS's line for a tray, and the letters that were in it, just before it was fed.
+data FedTray { line: Text, ids: List<Int> }
+
 type Trainee {
   session: Session,
   letters: List<TestLetter>,
   capacity: Small,
-  has_misplaced_tray: Bool = false,  // In the current run.
+  fed: List<FedTray> = [],  // In the current run.
+  blamed: List<Int> = [],   // The trays that were reported in this run, and not taken back since.
   rejects: List<Int> = [],  // Those that were last listed, and haven't been recovered since.
   recovered: List<(Int, Way)> = [],
 }
@@ -90,10 +95,59 @@ fn Trainee.run_pass(edit self) {
 
 fn Trainee.feed(edit self, tray: Str) {
   is_early = @lines("STATUS", "tray").any(other => number(other, "bin") < number(tray, "bin"))
+  ids = @letters_at("tray-{number(tray, "tray")}")
   reply = @ask("FEED {number(tray, "tray")}")
   if reply.starts_with("ERR first-pass") { return }
   expect reply.starts_with("misplaced tray {number(tray, "tray")} ") == is_early
-  if is_early { @has_misplaced_tray = true }
+  if is_early { @blamed.push(number(tray, "tray")) }
+  @fed.push(FedTray { line: tray, ids })
+}
+
+fn Trainee.letters_at(edit self, place: Str) -> List<Int> {
+  @lines("LETTERS", "letter")
+    .filter(line => line.contains(" at {place} "))
+    .map(line => number(line, "letter"))
+}
+
+fn Trainee.unfeed(edit self, tray: FedTray) {
+  name = number(tray.line, "tray")
+  on_feeder = @letters_at("feeder")
+  before = @lines("LETTERS", "letter")
+  reply = @ask("UNFEED {name}")
+  expect reply.starts_with("{tray.line}\n") == tray.ids.all(id => on_feeder.has(id))
+  if reply.starts_with("ERR") { return }
+
+  // The tray has its own letters again, and no other letter has moved.
+  expect @lines("LETTERS", "letter") == before.map(line => {
+    if tray.ids.has(number(line, "letter")) { line.replace("feeder", "tray-{name}") } else { line }
+  })
+
+  @fed.retain(other => other != tray)
+  @blamed.retain(other => other != name)
+  @blamed += reply.lines()
+    .filter(line => line.starts_with("misplaced "))
+    .map(line => number(line, "tray"))
+}
+
+// The trainee has been told of just the trays that go ahead of one from a lower bin, once each.
+fn Trainee.check_blame(edit self) {
+  sequence = @fed.map(tray => tray.line) + @lines("STATUS", "tray")
+  var early = List<Int>()
+  for at, tray in @fed {
+    if sequence[at..].any(later => number(later, "bin") < number(tray.line, "bin")) {
+      early.push(number(tray.line, "tray"))
+    }
+  }
+
+  expect @blamed.sorted() == early.sorted()
+  expect @lines("STATUS", "misplaced").map(line => number(line, "tray")) == @blamed
+}
+
+fn Trainee.rerun(edit self) -> Bool {
+  if @ask("RERUN").starts_with("ERR") { return false }
+  @fed.clear()
+  @blamed.clear()
+  true
 }
 
 fn Trainee.recover(edit self, id: Int, way: Way) {
@@ -114,13 +168,15 @@ fn Trainee.take_step(edit self, step: Step) {
       trays = @lines("STATUS", "tray")
       if not trays.is_empty() { @feed(trays[choice % trays.size]) }
     }
-    :rerun => if @ask("RERUN").starts_with("OK") { @has_misplaced_tray = false }
+    :unfeed(choice) => if not @fed.is_empty() { @unfeed(copy @fed[choice % @fed.size]) }
+    :rerun => _ = @rerun()
     :recover(way, choice) => if not @rejects.is_empty() {
       @recover(@rejects[choice % @rejects.size], way)
     }
   }
 
   @check_account()
+  @check_blame()
 }
 
 // Finishes the run with the remaining trays in order, and returns the houses as they came out.
@@ -152,9 +208,9 @@ fn check_exercise(letters: [TestLetter], capacity: Small, steps: [Step]) {
   for step in steps { trainee.take_step(step) }
 
   houses = trainee.finish()
-  if not trainee.has_misplaced_tray { expect houses.is_sorted() }
+  if trainee.blamed.is_empty() { expect houses.is_sorted() }
 
-  needs_rerun = trainee.ask("RERUN").starts_with("OK")
+  needs_rerun = trainee.rerun()
   expect needs_rerun == not houses.is_sorted()
   expect trainee.finish() == houses.sorted()
 
@@ -204,4 +260,20 @@ test "the same holds when rejects go round again and again" (
   }
 
   check_exercise(letters, 4, steps + later)
+}
+
+// Random steps seldom take a tray from among others, or while the feeder is stopped.
+test "the same holds when trays are fed and taken back again and again" (
+  letters: [TestLetter; 6],
+  capacity: Small,
+  rounds: [([TrayChoice; 3], Step, TrayChoice); 4],
+) {
+  var steps: List<Step> = [:run_pass]
+  for (trays, between, taken) in rounds {
+    for choice in trays { steps.push(:feed(choice)) }
+    steps += [between, :unfeed(taken)]
+  }
+
+  every_house = List.filled_by(9, i => TestLetter { house: 9 - i, flaw: none })
+  check_exercise(every_house + letters, capacity, steps)
 }
