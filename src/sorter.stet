@@ -8,6 +8,9 @@ import ./refusal { Refusal }
 // A bin's contents from the first pass. Trays are numbered from 1, as they're swept.
 pub data Tray { number: Size, bin: Size, letters: List<Letter> }
 
+// What's noted of a tray as it's fed. A copy of its letters would take too much memory.
+pub data FedTray { number: Size, bin: Size, size: Size }
+
 // A letter that the machine has diverted.
 pub data Reject {
   letter: Letter,
@@ -38,9 +41,9 @@ pub type Sorter {
   pub readonly shelves: List<List<Letter>>,  // What each bin has yielded in the second pass.
   pub readonly misplaced: List<Misplaced> = [],
 
-  // A record of the trays as they were fed, in that order, without those that were taken back.
-  // In the second pass the feeder holds the last of these letters.
-  pub readonly fed: List<Tray> = [],
+  // The trays that were fed and not taken back, in that order. In the second pass, the feeder
+  // holds the last of their letters.
+  pub readonly fed: List<FedTray> = [],
 }
   claim @bins.size == @plan.bins and @shelves.size == @plan.bins
 
@@ -351,7 +354,7 @@ pub fn Sorter.feed_tray(edit self, number: Int) {
   }
 
   push_all(edit @feeder, tray.letters)
-  @fed.push(tray)
+  @fed.push(FedTray { number: tray.number, bin: tray.bin, size: tray.letters.size })
 }
 
 // Whether these trays have been fed, and none of their letters has left the feeder.
@@ -378,12 +381,16 @@ pub fn Sorter.unfeed(edit self, numbers: [Int]) -> List<Misplaced> {
 
   // Every whole tray is lifted off, and those that weren't named go back on in the same order.
   lifted = @fed.split_off(begun)
-  for _ in 0..letter_count(lifted) { @feeder.pop_back() }
-  for tray in take lifted {
+  pile = pop_last(edit @feeder, letter_count(lifted))
+  var from = 0
+  for tray in lifted {
+    letters = pile[from..from + tray.size]
+    from += tray.size
     if numbers.has(tray.number) {
-      @rack.insert(@rack.partition_point(other => other.number < tray.number), tray)
+      place = @rack.partition_point(other => other.number < tray.number)
+      @rack.insert(place, Tray { number: tray.number, bin: tray.bin, letters: copy letters })
     } else {
-      push_all(edit @feeder, tray.letters)
+      push_all(edit @feeder, letters)
       @fed.push(tray)
     }
   }
@@ -395,7 +402,7 @@ pub fn Sorter.unfeed(edit self, numbers: [Int]) -> List<Misplaced> {
 }
 
 // Reports each fed tray that has no report yet, if one from a lower bin is waiting.
-fn missing_reports(fed: [Tray], rack: [Tray], known: [Misplaced]) -> List<Misplaced> {
+fn missing_reports(fed: [FedTray], rack: [Tray], known: [Misplaced]) -> List<Misplaced> {
   due = rack.min_by(tray => tray.bin) else return []
   reported = Set.of(known.map(report => report.tray))
   var added = List<Misplaced>()
@@ -412,19 +419,25 @@ fn missing_reports(fed: [Tray], rack: [Tray], known: [Misplaced]) -> List<Mispla
 fn Sorter.trays_begun(self) -> Size {
   var left = @feeder.size
   for at, tray in reverse @fed {
-    if tray.letters.size > left { return at + 1 }
-    left -= tray.letters.size
+    if tray.size > left { return at + 1 }
+    left -= tray.size
   }
 
   0
 }
 
-fn letter_count(trays: [Tray]) -> Int { trays.sum(tray => tray.letters.size) }
+fn letter_count(trays: [FedTray]) -> Int { trays.sum(tray => tray.size) }
 
 fn push_all(edit feeder: Deque<Letter>, letters: [Letter]) {
   claim feeder.items() == (old feeder).items() + letters
 
   for letter in letters { feeder.push_back(letter) }
+}
+
+fn pop_last(edit feeder: Deque<Letter>, count: Size) -> List<Letter> {
+  letters = List.filled_by(count, at => feeder[feeder.size - count + at])
+  for _ in 0..count { feeder.pop_back() }
+  letters
 }
 
 fn Sorter.is_clear(self) -> Bool {

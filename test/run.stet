@@ -49,6 +49,17 @@ fn run_pass(edit console: Connection) {
   }
 }
 
+// Feeds or takes back the trays with these lines, and returns the lines of the replies.
+fn move_trays(edit console: Connection, verb: Str, trays: [Text]) -> List<Text> {
+  var lines = List<Text>()
+  for some_trays in trays.chunks(150) {
+    numbers = some_trays.map(line => "{number(line, "tray")}").join(" ")
+    lines += demand(edit console, "{verb} {numbers}")
+  }
+
+  lines
+}
+
 // Returns the stops of the finished mail.
 fn run_both_passes(edit console: Connection, is_backward: Bool) -> List<Int> {
   run_pass(edit console)
@@ -56,9 +67,7 @@ fn run_both_passes(edit console: Connection, is_backward: Bool) -> List<Int> {
     .filter(line => line.starts_with("tray"))
     .sorted_by(line => number(line, "bin"))
   if is_backward { trays.reverse() }
-  for some_trays in trays.chunks(150) {
-    _ = demand(edit console, "FEED {some_trays.map(line => "{number(line, "tray")}").join(" ")}")
-  }
+  _ = move_trays(edit console, "FEED", trays)
 
   run_pass(edit console)
   demand(edit console, "RESULT").map(line => number(line, "stop"))
@@ -136,6 +145,24 @@ fn send_everything_back(edit console: Connection) {
   file_the_rest(edit console, 50_000)
 }
 
+// Each letter has a tray to itself. They're all fed in order, and taken back from the front.
+fn take_everything_back(edit console: Connection) {
+  load_routes(edit console, 1_000, 10)
+  for command in ["SETUP 100 1", "MAIL 50000 1"] { _ = demand(edit console, command) }
+  run_pass(edit console)
+  waiting = demand(edit console, "STATUS", "OK second-pass")
+  trays = waiting.filter(line => line.starts_with("tray")).sorted_by(line => number(line, "bin"))
+  _ = move_trays(edit console, "FEED", trays)
+
+  replies = move_trays(edit console, "UNFEED", trays)
+  if replies.filter(line => line.starts_with("tray")) != trays { panic("a tray has changed") }
+  if replies.size - trays.size != trays.count(line => number(line, "bin") > 1) {
+    panic("the trays that were left ahead of bin 1's weren't each reported once")
+  }
+
+  if demand(edit console, "STATUS") != waiting { panic("the trays aren't back as they were") }
+}
+
 fn fill_quotas(edit console: Connection) {
   load_routes(edit console, 1_000, 20)
   _ = demand(edit console, "MAIL 50000 1 100")
@@ -156,8 +183,8 @@ fn main() {
     else panic("the server didn't start")
   if Exec.stream(server, :output)?.next() is none { panic("the server didn't start") }
 
-  // A class works at once, while four consoles try the largest sizes.
-  _ = tasks.map_index(12, i => {
+  // A class works at once, while five consoles try the largest sizes.
+  _ = tasks.map_index(13, i => {
     socket = net.connect("127.0.0.1", port)
     var console = listener.wrap_outgoing(socket.id(), 60s)
     match i {
@@ -165,6 +192,7 @@ fn main() {
       1 => run_exercise(edit console, 100, 1, 50_000, i)
       2 => file_everything(edit console)
       3 => send_everything_back(edit console)
+      4 => take_everything_back(edit console)
       else => run_exercise(edit console, 10, 20, 500, i)
     }
   })
