@@ -4,7 +4,7 @@ import ./mail { in_walking_order }
 import ./protocol { Operation }
 import ./refusal { Refusal }
 import ./reports
-import ./sorter { Reject }
+import ./sorter { Reject, reports_kept }
 
 // Returns the reply: a line for each thing that happened, and then OK.
 pub fn run(edit job: Job, operation: Operation) -> Text {
@@ -25,6 +25,10 @@ pub fn run(edit job: Job, operation: Operation) -> Text {
   // The trainee is told of each new report, and only FEED and UNFEED make one.
   claim if succeeds and operation is :feed(_) {
     new_report_lines(old job, job).is_prefix_of(result.bytes)
+  }
+
+  claim if succeeds and operation is :unfeed(trays) {
+    result.bytes.contains(added_report_lines(old job, job, trays))
   }
 
   claim operation is :feed(_) | :unfeed(_) | :rerun
@@ -76,7 +80,7 @@ pub spec fn has_carried_out(earlier: Job, job: Job, operation: Operation) -> Boo
     :sweep(bin) => not job.sorter.has_mail_in(bin)
     :sweep_all => every bin: Size { not job.sorter.has_mail_in(bin) }
     :feed(trays) => every number in trays { not job.sorter.can_feed(number) }
-    :unfeed(trays) => every number in trays { job.sorter.can_feed(number) }
+    :unfeed(trays) => job.sorter.has_taken_back(earlier.sorter, trays)
     :clear => job.sorter.jam is none
     :rerun => job.reruns == earlier.reruns + 1
   }
@@ -98,6 +102,11 @@ spec fn can_feed_all(job: Job, trays: [Int]) -> Bool {
 
 pub spec fn new_report_lines(earlier: Job, job: Job) -> [u8] {
   known = min(earlier.sorter.misplaced.size, job.sorter.misplaced.size)
+  reports.misplaced_text(job.sorter.misplaced[known..])
+}
+
+pub spec fn added_report_lines(earlier: Job, job: Job, taken_back: [Int]) -> [u8] {
+  known = min(reports_kept(earlier.sorter.misplaced, taken_back).size, job.sorter.misplaced.size)
   reports.misplaced_text(job.sorter.misplaced[known..])
 }
 
@@ -186,6 +195,14 @@ fn feed(edit job: Job, trays: [Int], edit events: Text) -> Text {
 }
 
 fn unfeed(edit job: Job, trays: [Int], edit events: Text) -> Text {
+  claim job.continues(old job)
+  claim if fails { identical(job, old job) }
+  claim succeeds == (old job).sorter.can_unfeed(trays)
+  claim if succeeds {
+    job.sorter.has_taken_back((old job).sorter, trays)
+      and events.bytes.ends_with(added_report_lines(old job, job, trays))
+  }
+
   added = job.unfeed(trays)
   for number in trays {
     events.add(reports.tray_line(job.sorter.rack[job.sorter.find_tray(number)]))

@@ -91,6 +91,13 @@ pub fn Session.respond(edit self, line: [u8]) -> Text {
       and operations.new_report_lines(earlier, job).is_prefix_of(result.bytes)
   }
 
+  // It's also told of each tray that UNFEED leaves out of sequence.
+  claim if succeeds and protocol.parse(line) returns :operate(:unfeed(trays)) {
+    old @job is some(earlier)
+      and @job is some(job)
+      and result.bytes.contains(operations.added_report_lines(earlier, job, trays))
+  }
+
   // STOP adds its address to the end of the latest route.
   claim if succeeds and protocol.parse(line) returns :load(:stop(address)) {
     @routes.stops == old @routes.stops + [Stop { route: @routes.names.size - 1, address }]
