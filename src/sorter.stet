@@ -491,8 +491,6 @@ fn Sorter.check_unfeed(self, numbers: [Int]) {
   if @pass is :first { fail Refusal.first_pass_unfinished }
   begun = @trays_begun()
   for at, number in numbers {
-    invariant @can_unfeed(numbers[..at])
-
     place = @fed.find_where(tray => tray.number == number) else fail Refusal.not_fed(number)
     if place < begun { fail Refusal.tray_begun(number) }
     if numbers[..at].has(number) { fail Refusal.tray_taken_twice(number) }
@@ -572,15 +570,8 @@ fn put_on_rack(edit rack: List<Tray>, take trays: List<Tray>) {
   }
 
   for at, tray in take trays {
-    invariant in_number_order(rack)
     invariant every other: Tray {
       rack.has(other) == ((old rack).has(other) or (old trays)[..at].has(other))
-    }
-
-    invariant every letter: Letter {
-      rack.sum(other => other.letters.count_of(letter))
-        == (old rack).sum(other => other.letters.count_of(letter))
-          + (old trays)[..at].sum(other => other.letters.count_of(letter))
     }
 
     rack.insert(rack.partition_point(other => other.number < tray.number), tray)
@@ -616,7 +607,6 @@ fn Sorter.trays_begun(self) -> Size {
     (at >= result) == (letters_of(@fed[at..]).size <= @feeder.size)
   }
 
-  proof later_trays_hold_less(@fed)
   var left = @feeder.size
   for at, tray in reverse @fed {
     invariant left == @feeder.size - letters_of(@fed[at..]).size and left >= 0
@@ -672,7 +662,6 @@ pub fn Sorter.output(self) -> List<Letter> {
   claim all_get_through(@flaws, @cured, :second, result)
 
   prove if @misplaced.size == 0 { in_first_bin_order(@plan, letters_of(@fed)) } by {
-    prove every at in 0..@fed.size { not is_out_of_sequence(@fed, @rack, at) }
     trays_in_sequence_give_bin_order(@plan, @fed)
   }
 

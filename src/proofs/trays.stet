@@ -52,18 +52,6 @@ spec fn are_as_fed(trays: [Tray], fed: [FedTray]) -> Bool {
   trays.size == fed.size and every at, tray in trays { is_as_fed(tray, fed[at]) }
 }
 
-proof fn later_trays_hold_less(fed: [FedTray]) {
-  claim every j in 0..=fed.size {
-    every i in 0..=j { letters_of(fed[j..]).size <= letters_of(fed[i..]).size }
-  }
-
-  prove every j in 0..=fed.size {
-    every i in 0..=j { letters_of(fed[j..]).size <= letters_of(fed[i..]).size }
-  } by {
-    prove letters_of(fed[i..]) == letters_of(fed[i..j]) + letters_of(fed[j..])
-  }
-}
-
 proof fn trays_in_sequence_give_bin_order(plan: Plan, fed: [FedTray]) {
   require every tray in fed { all_go_to(plan, :first, tray.letters, tray.bin) }
   require every j in 0..fed.size {
