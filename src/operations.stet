@@ -183,12 +183,18 @@ fn feed(edit job: Job, trays: [Int], edit events: Text) -> Text {
 
   // All the trays are checked first, so that a refusal feeds none of them.
   for at, number in trays {
+    invariant can_feed_all(job, trays[..at])
+
     _ = job.sorter.find_tray(number)
     if trays[..at].has(number) { fail Refusal.tray_named_twice(number) }
   }
 
   earlier = job.sorter.misplaced.size
-  for number in trays { job.feed_tray(number) }
+  for at, number in trays {
+    invariant every later in trays[at..] { job.sorter.can_feed(later) }
+
+    job.feed_tray(number)
+  }
 
   events.add(reports.misplaced_lines(job.sorter.misplaced[earlier..]))
   "feeder {job.sorter.feeder.size}"
