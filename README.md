@@ -58,6 +58,22 @@ After `RERUN`, `START`, `SWEEP`, `FEED 1 2`, `START` and `SWEEP`, the mail is ri
     place 3 letter 1 stop 3 route elm address 4 Elm St
     OK letters 3 batch 0
 
+## Taking a tray back
+A fed tray can be lifted off the feeder until one of its letters has left it. The trainee above could have put the slip right before the second `START`:
+
+    > UNFEED 2
+    tray 2 bin 2 letters 1
+    OK feeder 2
+    > FEED 2
+    OK feeder 3
+
+Taking a tray from in front of others can leave them out of sequence. They're then reported, and can be taken back too:
+
+    > UNFEED 1
+    tray 1 bin 1 letters 2
+    misplaced tray 2 ahead-of 1
+    OK feeder 1
+
 ## Rejects
 A reject can go round again in the first pass, by `REFEED` or `KEY`. Later on it would spoil the order, so it waits until the mail is finished and in order, and is then filed by hand. Had letter 2 above been unreadable, `KEY 2 3 Elm St` would have sent it round again after the first `START`. Or, at the end:
 
@@ -107,16 +123,18 @@ A command is one line of UTF-8, of up to 1,024 bytes, so hundreds of trays or re
 ## What's proved
 These hold for any mail, and whatever the console sends. They're numbered as the rules in NOTES.md are.
 
-1. If a run has no misplaced tray, the routes come out one after another, each in the order that its stops were loaded. `LETTER` gives a letter the stop that has its address. Which spellings count as the same address is only tested.
-2. The exercise always holds exactly the letters that were loaded, through any reruns, refeeding, keying and filing. At the end each is in the finished mail or among the rejects, once. The search behind `LETTERS` and `STATUS` finds each once. The place that it gives for a letter, and the totals, are only tested.
+1. If a run ends with no tray reported as misplaced, the routes come out one after another, each in the order that its stops were loaded. `LETTER` gives a letter the stop that has its address. Which spellings count as the same address is only tested.
+2. The exercise always holds exactly the letters that were loaded, through any reruns, taking back of trays, refeeding, keying and filing. At the end each is in the finished mail or among the rejects, once. The search behind `LETTERS` and `STATUS` finds each once. The place that it gives for a letter, and the totals, are only tested.
 3. The first `START` is accepted exactly when there's mail and there are at most bins × bins stops. No two stops get the same pair of bins. That `PLAN` lists those pairs is only tested.
-4. A tray is recorded as misplaced exactly when it's fed while one from a lower bin is waiting. The report names that tray and a waiting one from the lowest bin, and `FEED`'s reply begins with a line for each new report. Which of that bin's trays it names is only tested.
+4. A tray has a report exactly when it has been fed, and one from a lower bin is waiting or was fed behind it. A tray that's taken back counts as never fed. A new report names that tray and a waiting one from the lowest bin, and the reply to `FEED` or `UNFEED` has a line for it. Which of that bin's trays it names is only tested, and so is that `UNFEED` never gives a tray a second report.
 5. Finished mail can be rerun exactly when it's out of order, and then just its batch is fed. The rerun fills every gap, and if it has no misplaced tray, all the mail is then in order. No letter of the batch could have kept its place. That `BATCH` lists those letters is only tested.
 6. No bin holds more than the capacity that was set up. The feeder always stops, and the reason that it gives is true: a bin that stops it is full, and is the one for the next letter's stop.
 7. The machine rejects exactly the letters that are unreadable, jam or double, and the one behind each double, and each reject's reason is true. A letter only doubles if another is behind it on the feeder. It loses its flaw exactly when it's refed or keyed after being rejected for that flaw. No reject is in the finished mail, and a letter that's still unreadable or jams is only there if it was filed.
 8. Once the mail is finished and in order, which rules 1 and 5 provide for, a plain `FILE` is accepted if there's any reject, and leaves none. The finished mail then has every letter that was loaded, once, in order.
 9. `REFEED` and `KEY` put just the letters named at the back of the feeder, in that order, and `FILE` files just those named, in that order. The mail is then in order, with each stop's filed letters behind those that the machine sorted, which keep their order. That a plain `FILE` goes by letter number, and the places in its reply, are only tested.
 10. Short of `RESET`, a reject stays one until it's refed, keyed or filed. Only a `KEY` with the letter's own address makes an unreadable letter readable, and until then it's never in a bin or a tray, or in the mail that the machine finishes. That `REJECTS` lists the rejects is only tested.
+11. Each tray that `UNFEED` names is waiting again, with the number, the bin and the letters that it had when it was fed, in the same order. The waiting trays stay in order of their numbers. The trays that stay on the feeder keep their letters, their order and their reports. The reply's `tray` lines are only tested.
+12. `UNFEED` is accepted exactly when it's the second pass, and each tray is named once, has been fed and still has all its letters on the feeder. It changes nothing in the bins, on the shelves, in a jam or among the rejects.
 
 It's also proved that the machine accepts just the commands that it's ready for, that `REFEED`, `KEY` and `FILE` are accepted exactly when the stage, the letters and the address allow, that until a run is finished there's always mail to run, clear, sweep or feed, that a refused command changes nothing, and that no command panics, short of running out of memory or time, or a 2^56th rerun.
 
@@ -124,6 +142,6 @@ It's also proved that the machine accepts just the commands that it's ready for,
 The proofs begin once a line has been parsed, and end before the reply is worded, but for the lines about misplaced trays. Beside what's named above, they leave out parsing, the wording of replies, which `ERR` a refusal gets, which rejects and full bins `START` lists, what `SETUP` and `FLAW` store, how `MAIL` chooses its letters, that `SWEEP` and `FEED` move only what they name and in that order, the quotas, and connections.
 
 - src/console.tests sends commands at random, and compares every reply with a plain model that shares no code with the program. The model has every command but `MAIL` and `HELP`.
-- src/trainee.tests fumbles at random, and checks from the replies that one careful rerun still mends the order, and that `FILE` then delivers every letter.
+- src/trainee.tests fumbles at random, and checks from the replies that just the trays out of sequence are blamed, that `UNFEED` moves only its tray's letters, that one careful rerun still mends the order, and that `FILE` then delivers every letter.
 - src/main.tests tries connections on a simulated network.
-- test/run.stet runs a class of consoles and the largest exercises on the built server, one of which files 50,000 letters at once.
+- test/run.stet runs a class of consoles and the largest exercises on the built server, one of which files 50,000 letters at once. Another takes back 50,000 trays.
