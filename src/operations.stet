@@ -191,7 +191,10 @@ fn feed(edit job: Job, trays: [Int], edit events: Text) -> Text {
 
   earlier = job.sorter.misplaced.size
   for at, number in trays {
-    invariant every later in trays[at..] { job.sorter.can_feed(later) }
+    invariant every other: Int {
+      job.sorter.can_feed(other)
+        == ((old job).sorter.can_feed(other) and not trays[..at].has(other))
+    }
 
     job.feed_tray(number)
   }
