@@ -123,24 +123,36 @@ A command is one line of UTF-8, of up to 1,024 bytes, so hundreds of trays or re
 ## What's proved
 These hold for any mail, and whatever the console sends. They're numbered as the rules in NOTES.md are.
 
-1. If a run ends with no tray reported as misplaced, the routes come out one after another, each in the order that its stops were loaded. `LETTER` gives a letter the stop that has its address. Which spellings count as the same address is only tested.
-2. The exercise always holds exactly the letters that were loaded, through any reruns, taking back of trays, refeeding, keying and filing. At the end each is in the finished mail or among the rejects, once. The search behind `LETTERS` and `STATUS` finds each once. The place that it gives for a letter, and the totals, are only tested.
-3. The first `START` is accepted exactly when there's mail and there are at most bins × bins stops. No two stops get the same pair of bins. That `PLAN` lists those pairs is only tested.
-4. A tray has a report exactly when it has been fed, and one from a lower bin is waiting or was fed behind it. A tray that's taken back counts as never fed. A new report names that tray and a waiting one from the lowest bin, and the reply to `FEED` or `UNFEED` has a line for it. Which of that bin's trays it names is only tested, and so is that `UNFEED` never gives a tray a second report.
-5. Finished mail can be rerun exactly when it's out of order, and then just its batch is fed. The rerun fills every gap, and if it has no misplaced tray, all the mail is then in order. No letter of the batch could have kept its place. That `BATCH` lists those letters is only tested.
-6. No bin holds more than the capacity that was set up. The feeder always stops, and the reason that it gives is true: a bin that stops it is full, and is the one for the next letter's stop.
-7. The machine rejects exactly the letters that are unreadable, jam or double, and the one behind each double, and each reject's reason is true. A letter only doubles if another is behind it on the feeder. It loses its flaw exactly when it's refed or keyed after being rejected for that flaw. No reject is in the finished mail, and a letter that's still unreadable or jams is only there if it was filed.
-8. Once the mail is finished and in order, which rules 1 and 5 provide for, a plain `FILE` is accepted if there's any reject, and leaves none. The finished mail then has every letter that was loaded, once, in order.
-9. `REFEED` and `KEY` put just the letters named at the back of the feeder, in that order, and `FILE` files just those named, in that order. The mail is then in order, with each stop's filed letters behind those that the machine sorted, which keep their order. That a plain `FILE` goes by letter number, and the places in its reply, are only tested.
-10. Short of `RESET`, a reject stays one until it's refed, keyed or filed. Only a `KEY` with the letter's own address makes an unreadable letter readable, and until then it's never in a bin or a tray, or in the mail that the machine finishes. That `REJECTS` lists the rejects is only tested.
-11. Each tray that `UNFEED` names is waiting again, with the number, the bin and the letters that it had when it was fed, in the same order. The waiting trays stay in order of their numbers. The trays that stay on the feeder keep their letters, their order and their reports. The reply's `tray` lines are only tested.
+They're about what happens in the machine. **What a reply tells you of it is only tested,** including its lists, places, totals and `ERR` code. Rule 4 has the one exception.
+
+1. If a run ends with no report of a misplaced tray, the routes come out one after another, each in the order that its stops were loaded. `LETTER` gives a letter the stop that has its address.
+2. The exercise always holds exactly the letters that were loaded. At the end each is in the finished mail or among the rejects, once.
+3. The first `START` is accepted exactly when there's mail and there are at most bins × bins stops. No two stops get the same pair of bins.
+4. A fed tray has a report exactly when one from a lower bin is waiting, or was fed behind it. No other tray has one, and a tray that's taken back counts as never fed. A new report names a waiting tray from the lowest bin, and the reply to `FEED` or `UNFEED` has a line for it. That no reply blames any other tray is only tested.
+5. Finished mail can be rerun exactly when it's out of order. Just the batch is fed, which is the letters that stand where another stop's letter belongs. They fill the gaps that they left, and if the rerun has no misplaced tray, all the mail is then in order. No smaller batch could do that by filling its own gaps.
+6. No bin holds more than the capacity. The feeder always stops, and only because it's empty, a letter has jammed, or the next letter's bin is full.
+7. In the first run, the machine rejects exactly the letters that are unreadable, jam or double, and the one behind each double. A letter only doubles if another is behind it on the feeder, and a rerun rejects nothing. Each reject's reason is true. Refeeding or keying removes a letter's flaw exactly when that flaw got it rejected. No reject is in the finished mail, and a letter that's still unreadable or jams is only there if it was filed.
+8. Once the mail is finished and in order, a plain `FILE` is accepted if there's any reject, and leaves none. The finished mail then has every letter that was loaded, once, in order. Until a run is finished there's always mail to run, clear, sweep or feed, but that doing so finishes the run is only tested.
+9. `REFEED` and `KEY` put just the letters named at the back of the feeder, in that order. `FILE` files just those named, in that order, and leaves the mail in order. Each stop's filed letters go behind those that the machine sorted, which keep their order.
+10. Short of `RESET`, a reject stays one until it's refed, keyed or filed. Only a `KEY` with the letter's own address makes an unreadable letter readable. Until then it's never in a bin or a tray, or in the mail that the machine finishes.
+11. Each tray that `UNFEED` names is waiting again, with the number, the bin and the letters that it had when it was fed, in the same order. The waiting trays stay in order of their numbers. The trays that stay on the feeder keep their letters, their order and their reports.
 12. `UNFEED` is accepted exactly when it's the second pass, and each tray is named once, has been fed and still has all its letters on the feeder. It changes nothing in the bins, on the shelves, in a jam or among the rejects.
 
-It's also proved that the machine accepts just the commands that it's ready for, that `REFEED`, `KEY` and `FILE` are accepted exactly when the stage, the letters and the address allow, that until a run is finished there's always mail to run, clear, sweep or feed, that a refused command changes nothing, and that no command panics, short of running out of memory or time, or a 2^56th rerun.
+It's also proved that:
+- Once sorting has begun, the commands under "At the machine" and "With the rejects" are accepted exactly when the stage and what they name allow it.
+- A refused command changes nothing.
+- No command panics, short of running out of memory or time, or a 2^56th rerun.
 
 ## What's only tested
-The proofs begin once a line has been parsed, and end before the reply is worded, but for the lines about misplaced trays. Beside what's named above, they leave out parsing, the wording of replies, which `ERR` a refusal gets, which rejects and full bins `START` lists, what `SETUP` and `FLAW` store, how `MAIL` chooses its letters, that `SWEEP` and `FEED` move only what they name and in that order, the quotas, and connections.
+Beside the replies and what's named above, the proofs leave out:
+- how a line is read as a command, and which spellings count as the same address
+- when the other commands are accepted, such as those that load routes and mail, and the quotas
+- what `SETUP` and `FLAW` store, how `MAIL` chooses its letters, and that `RESET` empties the exercise
+- that `SWEEP` and `FEED` move only what they name, in that order, and that a plain `FILE` goes by letter number
+- which of the lowest bin's trays a report names, and that `UNFEED` never gives a tray a second report
+- connections
 
+These are the main tests:
 - src/console.tests sends commands at random, and compares every reply with a plain model that shares no code with the program. The model has every command but `MAIL` and `HELP`.
 - src/trainee.tests fumbles at random, and checks from the replies that just the trays out of sequence are blamed, that `UNFEED` moves only its tray's letters, that one careful rerun still mends the order, and that `FILE` then delivers every letter.
 - src/main.tests tries connections on a simulated network.
