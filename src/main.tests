@@ -113,6 +113,22 @@ test "an exercise survives a break, but not an hour of silence" with scenarios {
   })
 }
 
+test "a pause within a line gets the same hour, once a command has been sent" with scenarios {
+  with_server(() => {
+    expect send("a", "ROUTE a\nSTOP 1 El") == "OK route a\n"
+    wait(5m)
+    expect send("a", "m St\n ") == "OK stop 1 route a address 1 Elm St\n"
+    wait(59m)
+    expect send("a", "STATUS\n ") == "OK loading stops 1 letters 0\n"
+    wait(61m)
+    expect send("a", "") == "BYE the console was silent for too long\n"
+
+    expect send("b", "STA") == ""
+    wait(2m)
+    expect write_bytes("b", "", 1s).is_closed()
+  })
+}
+
 test "a shutdown doesn't wait for an idle console" with scenarios {
   with_server(() => {
     expect send("a", "ROUTE north\n") == "OK route north\n"
