@@ -1,5 +1,6 @@
 // These tests run the real main on a simulated network and clock.
 import tasks
+import server/listener
 import server/scenarios { checkpoint, send_sigterm, wait, write_bytes }
 
 fn with_server(scenario: fn()) {
@@ -126,6 +127,47 @@ test "a pause within a line gets the same hour, once a command has been sent" wi
     expect send("b", "STA") == ""
     wait(2m)
     expect write_bytes("b", "", 1s).is_closed()
+  })
+}
+
+// This is main with room for one console, so that a test can fill it.
+fn serve_one_console() -> u8 {
+  _ = listener.serve(
+    "127.0.0.1",
+    8090,
+    listener.Options { ..talk.options, max_connections: 1 },
+    port => Console.line("listening on 127.0.0.1:{port}"),
+    connection => talk.handle_connection(edit connection),
+    talk.send_goodbye,
+  )
+  0
+}
+
+type Keys = Int where 1 <= it <= 12
+type Seconds = Int where 0 <= it <= 3_590
+type Burst { keys: Keys, pause: Seconds }
+type Bursts = List<Burst> where it.size <= 12
+
+// The last 40 bytes are typed in bursts. After each pause, another console asks for the sorter.
+test "no pause of under an hour changes a reply, even on a full server" (bursts: Bursts)
+    with scenarios {
+  (typed, wanted) = each(
+    ("STOP 1 Elm St\r\n \nMAIL 3 1\n", "OK stop 1 route a address 1 Elm St\nOK letters 3\n"),
+    ("{"x".repeat(2_000)}\n", "ERR too-long a line can have at most 1024 bytes\n"),
+  )
+
+  scenarios.run(serve_one_console, () => {
+    expect send("a", "ROUTE a\n") == "OK route a\n"
+    var at = max(typed.size - 40, 0), replies = send("a", typed[..at])
+    for number, burst in bursts {
+      end = min(at + burst.keys, typed.size)
+      replies += send("a", if at < end { typed[at..end] } else { " " })
+      at = end
+      wait(Duration.from_seconds(burst.pause))
+      expect send("other {number}", "") == "BYE every sorter is in use\n"
+    }
+
+    expect replies + send("a", typed[at..]) == wanted
   })
 }
 
