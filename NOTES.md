@@ -16,6 +16,7 @@
 10. A reject stays a reject until I refeed, key or file it, and the machine never sorts an unreadable letter that I haven't keyed.
 11. A tray that I take back holds just the letters that it held when I fed it, in the same order.
 12. Taking a tray back never touches a letter that has already left the feeder.
+13. Once I've sent a command, no pause in my typing of under an hour costs me the exercise.
 
 ## Other rules
 - All the routes share one plan, and come out one after another in the order that they were loaded. A letter that's among another route's mail is out of place.
@@ -43,9 +44,8 @@
 - The batch is the letters that stand where another stop's letter belongs. They're pulled from the finished mail, run through both passes, and put back into the gaps that they left.
 - A misplaced tray that happened to leave the mail in order gives an empty batch, and RERUN is then refused.
 - A rerun has no flaws. Its trays are numbered from 1 again, and STATUS lists only its own misplaced trays.
-- Blank lines are ignored. A connection is closed if its first line isn't a command or is too long, if a line takes a minute to arrive, if a long reply goes unread for a minute, or after an hour of silence.
+- Blank lines are ignored. A connection is closed if its first line isn't a command, is too long or takes a minute from its first byte, if a long reply goes unread for a minute, or after an hour of silence, within a line or between lines.
 - Trainees don't share a machine. Each connection has its own, which ends with it, and nothing is saved.
 - A console has to read its replies as it goes. One that sends a few megabytes first can stall, and is cut off a minute later.
-- A console has to send whole lines. With one that sends each key as it's typed, a trainee who takes a minute over a line loses the exercise.
 - A console mustn't begin with a byte order mark. Its first line then isn't a command, so it's disconnected.
-- The server has to be out of strangers' reach. There's one sorter for about each 96 MB of memory, and anyone who sends a line an hour keeps one, so a single client could take them all.
+- The server has to be out of strangers' reach. There's one sorter for about each 96 MB of memory, and anyone who sends a command and then a byte an hour keeps one, so a single client could take them all.

@@ -87,6 +87,8 @@ A reject can go round again in the first pass, by `REFEED` or `KEY`. Later on it
 ## Commands
 A command is one line of UTF-8, of up to 1,024 bytes, so hundreds of trays or rejects take several commands to name. Its reply ends with a line that begins with `OK`, or is the one line `ERR code explanation`, and then nothing has changed. `BYE reason` means that the server is closing the connection. A console may send commands ahead, but it has to read the replies as it goes.
 
+A first line has a minute to arrive. Once a console has sent a command, it can pause for up to an hour, even partway through a line.
+
 | Before the first START | |
 |-|-|
 | `SETUP bins capacity` | Sets 2 to 100 bins, of 1 to 50,000 letters each. The default is 4 bins of 10. |
@@ -150,10 +152,10 @@ Beside the replies and what's named above, the proofs leave out:
 - what `SETUP` and `FLAW` store, how `MAIL` chooses its letters, and that `RESET` empties the exercise
 - that `SWEEP` and `FEED` move only what they name, in that order, and that a plain `FILE` goes by letter number
 - which of the lowest bin's trays a report names, and that `UNFEED` never gives a tray a second report
-- connections
+- connections, and so rule 13, about pauses
 
 These are the main tests:
 - src/console.tests sends commands at random, and compares every reply with a plain model that shares no code with the program. The model has every command but `MAIL` and `HELP`.
 - src/trainee.tests fumbles at random, and checks from the replies that just the trays out of sequence are blamed, that `UNFEED` moves only its tray's letters, that one careful rerun still mends the order, and that `FILE` then delivers every letter.
-- src/main.tests tries connections on a simulated network.
+- src/main.tests tries connections on a simulated network, with pauses drawn at random.
 - test/run.stet runs a class of consoles and the largest exercises on the built server, one of which files 50,000 letters at once. Another takes back 50,000 trays.

@@ -82,24 +82,30 @@ test "a line can have 1,024 bytes" with scenarios {
   })
 }
 
-test "a line can come in pieces, but can't take a minute" with scenarios {
+test "a first line can come late and in pieces, but can't take a minute" with scenarios {
+  blank = each("", "\n")
   with_server(() => {
+    expect send("a", blank) == ""
+    wait(59m)
     expect send("a", "ROUTE no") == ""
     wait(55s)
     expect send("a", "rth\n") == "OK route north\n"
 
-    expect send("a", "ROUTE so") == ""
-    wait(61s)
-    expect write_bytes("a", "", 1s).is_closed()
+    expect send("b", "{blank}ROUTE so") == ""
+    wait(40s)
+    expect send("b", "u") == ""
+    wait(21s)
+    reply = write_bytes("b", "", 1s)
+    expect reply.bytes() == "BYE the console was silent for too long\n" and reply.is_closed()
   })
 }
 
-test "a line that's too long can't take a minute either" with scenarios {
+test "a line that's too long can't stall for an hour" with scenarios {
   with_server(() => {
     expect send("a", "ROUTE north\n{"x".repeat(2_000)}") == "OK route north\n"
-    wait(40s)
+    wait(59m)
     expect send("a", "x".repeat(2_000)) == ""
-    wait(21s)
+    wait(61m)
     expect write_bytes("a", "", 1s).is_closed()
   })
 }
@@ -168,6 +174,27 @@ test "no pause of under an hour changes a reply, even on a full server" (bursts:
     }
 
     expect replies + send("a", typed[at..]) == wanted
+  })
+}
+
+test "a trainee who takes over an hour on one line keeps the sorter" with scenarios {
+  scenarios.run(serve_one_console, () => {
+    expect send("a", "ROUTE a\nSTO") == "OK route a\n"
+    wait(40m)
+    expect send("a", "P") == ""
+    wait(40m)
+    expect send("b", "") == "BYE every sorter is in use\n"
+    expect send("a", " A\n") == "OK stop 1 route a address A\n"
+  })
+}
+
+test "a client that hasn't finished a first line gives way on a full server" with scenarios {
+  begun = each("", "STA")
+  scenarios.run(serve_one_console, () => {
+    expect send("stranger", begun) == ""
+    wait(10s)
+    expect send("a", "ROUTE a\n") == "OK route a\n"
+    expect write_bytes("stranger", "", 1s).is_closed()
   })
 }
 

@@ -7,10 +7,10 @@ import ./refusal { Refusal }
 import ./session { Session }
 
 const max_line_size = 1_024
+const first_line_timeout = 60s
 
 pub const options: listener.Options = listener.Options {
   idle_timeout: 1h,  // An exercise ends with its connection, so a trainee gets time for a break.
-  request_read_timeout: 60s,
   shutdown_timeout: 4s,
   files_per_connection: 0,
   memory_per_connection: 48 << 20,  // The largest exercise was measured at about 48 MB.
@@ -23,7 +23,7 @@ pub fn handle_connection(edit connection: listener.Connection) {
   var session = Session.new(), has_sent_command = false
   loop {
     connection.mark_idle()  // A shutdown doesn't wait for a connection that is between requests.
-    line = connection.read_line(max_line_size) catch :too_long {
+    line = next_line(edit connection, has_sent_command) catch :too_long {
       if not has_sent_command { fail listener.EndReason.too_long }
       connection.skip_line()
       connection.send(Refusal.too_long(max_line_size).reply())
@@ -41,8 +41,16 @@ pub fn handle_connection(edit connection: listener.Connection) {
     }
 
     has_sent_command = true
+    connection.evict_when_full = :never  // Or a full server would end a slow typist's exercise.
     connection.send(reply)
   }
+}
+
+// A client that hasn't sent a command has a minute for a line, counted from the line's first byte.
+fn next_line(edit connection: listener.Connection, has_sent_command: Bool) -> List<u8> {
+  if has_sent_command { return connection.read_line(max_line_size) }
+  _ = connection.peek(1)
+  tasks.limit_waits(first_line_timeout, () => connection.read_line(max_line_size))
 }
 
 // The listener calls this whenever a connection ends, unless handle_connection returned normally.
