@@ -136,6 +136,57 @@ fn Session.play(edit self, transcript: Str) {
   }
 }
 
+test "stops behind a refused ROUTE are refused, and those before it still take letters" {
+  var session = Session.new()
+  session.tell(["ROUTE oak", "STOP 1 Oak St"])
+  session.play("""
+    > ROUTE elm street
+    ERR usage ROUTE name (one word, up to 32 bytes)
+    > STOP 1 Elm St
+    ERR no-route begin a ROUTE first
+    > LETTER 1 Oak St
+    OK letter 1 stop 1 route oak address 1 Oak St
+    > ROUTE elm
+    OK route elm
+    > STOP 1 Elm St
+    OK stop 2 route elm address 1 Elm St
+    """)
+}
+
+test "the latest route can be carried on, and an earlier one can't" {
+  var session = Session.new()
+  session.tell(["ROUTE oak", "STOP A", "ROUTE elm", "STOP B"])
+  session.play("""
+    > ROUTE oak
+    ERR duplicate there's already a route with that name
+    > STOP C
+    ERR no-route begin a ROUTE first
+    > ROUTE ELM
+    OK route elm
+    > ROUTE elm
+    OK route elm
+    > ROUT ash
+    ERR unknown-command HELP lists the commands
+    > STOP C
+    OK stop 3 route elm address C
+    """)
+}
+
+test "a ROUTE that's over the quota takes no stops, and the last route can still be carried on" {
+  var session = Session.new()
+  for number in 1..=1_000 { session.tell(["ROUTE walk{number}"]) }
+  session.play("""
+    > ROUTE more
+    ERR quota an exercise can have at most 1000 routes
+    > STOP A
+    ERR no-route begin a ROUTE first
+    > ROUTE WALK1000
+    OK route walk1000
+    > STOP A
+    OK stop 1 route walk1000 address A
+    """)
+}
+
 // Two bins of this capacity, four stops, and a letter for each of these house numbers.
 fn session_with_mail(capacity: Int, numbers: [Int]) -> Session {
   var session = session_with_stops(4)
