@@ -72,7 +72,7 @@ fn random_flaw(edit rng: Rng) -> Load { :flaw(rng.below(12), flaws[rng.below(fla
 fn random_load(edit rng: Rng, houses: Size) -> Load {
   match rng.below(16) {
     0 => :setup(1 + rng.below(4), rng.below(5))
-    1..=2 => :route(random_name(edit rng, "walk", 3))
+    1..=2 => :route(random_name(edit rng, if rng.below(6) == 0 { "long walk" } else { "walk" }, 4))
     3..=6 => :stop(random_name(edit rng, "house ", houses))
     7..=13 => :letter(random_name(edit rng, "house ", houses))
     else => random_flaw(edit rng)
@@ -205,6 +205,9 @@ test "the random exercises meet every kind of event and refusal" {
   expect feeds.any(exchange => exchange.contains("ERR duplicate"))
 
   outcomes = [
+    ("ROUTE", "ERR usage"),
+    ("ROUTE", "ERR duplicate"),
+    ("ROUTE WALK", "OK route walk"),
     ("UNFEED", "\nOK"),
     ("UNFEED", "\nmisplaced"),
     ("UNFEED", "ERR not-started"),

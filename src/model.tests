@@ -45,6 +45,7 @@ pub type Model {
   bins: Int = 4,
   capacity: Int = 10,
   routes: List<Text> = [],
+  open_route: Text? = none,
   pub readonly stops: List<Stop> = [],
   pieces: List<Piece> = [],  // In the order that they came to where they are.
   pass: Int = 0,             // This is 0 until the first START.
@@ -83,6 +84,11 @@ pub fn Model.respond(edit self, command: Command) -> List<Text> {
 }
 
 fn Model.load(edit self, load: Load) -> Text {
+  if load is :route(name) {
+    @open_route = none
+    refuse_if(name.words().count() != 1, "usage")
+  }
+
   refuse_if(load is :setup(bins, capacity) and (bins < 2 or capacity < 1), "usage")
   refuse_if(@pass > 0, "started")
   match load {
@@ -91,12 +97,14 @@ fn Model.load(edit self, load: Load) -> Text {
       "OK bins {bins} capacity {capacity}"
     }
     :route(name) => {
-      refuse_if(@routes.any(other => other.equals_no_case_ascii(name)), "duplicate")
-      @routes.push(name)
-      "OK route {name}"
+      if not @routes.any(other => other.equals_no_case_ascii(name)) { @routes.push(name) }
+      latest = @routes[@routes.size - 1]
+      refuse_if(not latest.equals_no_case_ascii(name), "duplicate")
+      @open_route = latest
+      "OK route {latest}"
     }
     :stop(address) => {
-      route = @routes.last() else fail Refused { code: "no-route" }
+      route = @open_route else fail Refused { code: "no-route" }
       refuse_if(@find_stop(address) is not none, "duplicate")
       @stops.push(Stop { route, address })
       "OK {@describe(@stops.size)}"

@@ -64,6 +64,13 @@ pub fn usages() -> List<Text> { Verb.all.map(verb => copy verb.usage) }
 
 pub fn is_blank(line: [u8]) -> Bool { line.utf8() is some(text) and unicode.trim(text).is_empty() }
 
+// Whether the line's first word is ROUTE, whatever is wrong with the rest.
+pub fn is_route(line: [u8]) -> Bool {
+  line.utf8() is some(text)
+    and unicode.words(text).first() is some(first)
+    and Verb.from_name(first.lower_ascii()) == :route
+}
+
 pub fn parse(line: [u8]) -> Command {
   words = unicode.words(line.utf8() else fail Refusal.unknown_command)
   first = words.first() else fail Refusal.unknown_command

@@ -43,6 +43,13 @@ pub spec fn Stop.has_address(self, address: Address) -> Bool {
   unicode.name_key(@address) == unicode.name_key(address)
 }
 
+// The route that the next stop would join.
+pub spec fn Routes.open_route(self) -> Size? { Size.of(@names.size - 1) }
+
+pub spec fn Routes.has_open(self, name: RouteName) -> Bool {
+  @open_route() is some(at) and unicode.name_key(@names[at]) == unicode.name_key(name)
+}
+
 pub fn Routes.new() -> Routes { Routes {} }
 
 pub fn Routes.begin_route(edit self, name: RouteName) {

@@ -98,9 +98,26 @@ pub fn Session.respond(edit self, line: [u8]) -> Text {
       and result.bytes.contains(operations.added_report_lines(earlier, job, trays))
   }
 
-  // STOP adds its address to the end of the latest route.
+  // A ROUTE leaves the route that it names open, or none if it's refused.
+  claim if protocol.is_route(line) and old @job is none {
+    if succeeds {
+      protocol.parse(line) returns :load(:route(name)) and @routes.has_open(name)
+    } else {
+      @routes.open_route() is none
+    }
+  }
+
+  // Short of RESET, no other line changes which route is open.
+  claim if not protocol.is_route(line) and not (protocol.parse(line) returns :reset) {
+    @routes.open_route() == (old @routes).open_route() and @routes.names == old @routes.names
+  }
+
+  // STOP adds its address to the end of the open route, and no other line adds a stop.
   claim if succeeds and protocol.parse(line) returns :load(:stop(address)) {
-    @routes.stops == old @routes.stops + [Stop { route: @routes.names.size - 1, address }]
+    (old @routes).open_route() is some(route)
+      and @routes.stops == old @routes.stops + [Stop { route, address }]
+  } else {
+    @routes.stops.size <= old @routes.stops.size
   }
 
   // LETTER adds one letter, for the stop that has its address.
