@@ -17,11 +17,13 @@
 11. A tray that I take back holds just the letters that it held when I fed it, in the same order.
 12. Taking a tray back never touches a letter that has already left the feeder.
 13. Once I've sent a command, no pause in my typing of under an hour costs me the exercise.
+14. A stop only ever joins the route that my latest ROUTE named.
 
 ## Other rules
 - All the routes share one plan, and come out one after another in the order that they were loaded. A letter that's among another route's mail is out of place.
 - Commands, route names and addresses ignore case and extra spaces. Any kind of white space counts as a space, such as a tab or a no-break space. An address can be a stop only once, on any route.
 - A route's name is one word of up to 32 bytes, and an address has up to 100. Neither may have control characters, other than white space.
+- A ROUTE closes the open route whatever it's refused for, even the quota. The latest route is the last that was accepted, and can be named again with the quota full, but not once sorting has begun.
 - A letter for an address that isn't a stop is refused as it's loaded, and gets no number.
 - A letter has at most one flaw, and the last one that's given counts.
 - A doubled letter takes the next one on the feeder with it, whatever that one's flaw. So running each tray by itself can give fewer rejects than feeding them all at once.

@@ -85,18 +85,20 @@ A reject can go round again in the first pass, by `REFEED` or `KEY`. Later on it
     OK letters 3 rejects 0
 
 ## Commands
-A command is one line of UTF-8, of up to 1,024 bytes, so hundreds of trays or rejects take several commands to name. Its reply ends with a line that begins with `OK`, or is the one line `ERR code explanation`, and then nothing has changed. `BYE reason` means that the server is closing the connection. A console may send commands ahead, but it has to read the replies as it goes.
+A command is one line of UTF-8, of up to 1,024 bytes, so hundreds of trays or rejects take several commands to name. Its reply ends with a line that begins with `OK`, or is the one line `ERR code explanation`, and then nothing has changed, except after a refused `ROUTE`. `BYE reason` means that the server is closing the connection. A console may send commands ahead, but it has to read the replies as it goes.
 
 A first line has a minute to arrive. Once a console has sent a command, it can pause for up to an hour, even partway through a line.
 
 | Before the first START | |
 |-|-|
 | `SETUP bins capacity` | Sets 2 to 100 bins, of 1 to 50,000 letters each. The default is 4 bins of 10. |
-| `ROUTE name` | Begins a route. There can be 1,000. |
-| `STOP address` | Adds the latest route's next stop. 20,000 can be loaded in all. |
+| `ROUTE name` | Begins a route, or carries on the latest one under its name as first loaded. An earlier one can't be named again. There can be 1,000. |
+| `STOP address` | Adds the open route's next stop. 20,000 can be loaded in all. |
 | `LETTER address` | Loads a letter for a stop. There can be 50,000. |
 | `MAIL count seed [percent-flawed]` | Makes up letters for the stops so far. |
 | `FLAW letter kind` | Makes a letter `unreadable`, or has it double or jam in pass 1 or 2: `double1`, `double2`, `jam1`, `jam2`. |
+
+Once a `ROUTE` is refused while loading, no route is open, and `STOP` gets `ERR no-route` until a `ROUTE` is accepted. Stops already loaded stay, and still take letters. **A misspelt command or a line of over 1,024 bytes doesn't count as a `ROUTE`,** so stops that are sent behind `ROUT elm` still join the route that was open.
 
 | At the machine | |
 |-|-|
@@ -139,10 +141,12 @@ They're about what happens in the machine. **What a reply tells you of it is onl
 10. Short of `RESET`, a reject stays one until it's refed, keyed or filed. Only a `KEY` with the letter's own address makes an unreadable letter readable. Until then it's never in a bin or a tray, or in the mail that the machine finishes.
 11. Each tray that `UNFEED` names is waiting again, with the number, the bin and the letters that it had when it was fed, in the same order. The waiting trays stay in order of their numbers. The trays that stay on the feeder keep their letters, their order and their reports.
 12. `UNFEED` is accepted exactly when it's the second pass, and each tray is named once, has been fed and still has all its letters on the feeder. It changes nothing in the bins, on the shelves, in a jam or among the rejects.
+13. Pauses are only tested.
+14. A `ROUTE` while loading leaves the route that it names open, or none if it's refused. Short of `RESET`, no other line changes which is open. Only `STOP` adds a stop, and only to the open route. Which lines count as a `ROUTE` is only tested.
 
 It's also proved that:
 - Once sorting has begun, the commands under "At the machine" and "With the rejects" are accepted exactly when the stage and what they name allow it.
-- A refused command changes nothing.
+- A refused command changes nothing, except that a `ROUTE` while loading closes the open route.
 - No command panics, short of running out of memory or time, or a 2^56th rerun.
 
 ## What's only tested
@@ -152,7 +156,7 @@ Beside the replies and what's named above, the proofs leave out:
 - what `SETUP` and `FLAW` store, how `MAIL` chooses its letters, and that `RESET` empties the exercise
 - that `SWEEP` and `FEED` move only what they name, in that order, and that a plain `FILE` goes by letter number
 - which of the lowest bin's trays a report names, and that `UNFEED` never gives a tray a second report
-- connections, and so rule 13, about pauses
+- connections
 
 These are the main tests:
 - src/console.tests sends commands at random, and compares every reply with a plain model that shares no code with the program. The model has every command but `MAIL` and `HELP`.

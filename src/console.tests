@@ -38,12 +38,17 @@ type Comparison {
   transcript: Text = "",
 }
 
-// Of a refusal, only the code is compared, and it has to leave the session as it was.
+// Of a refusal, only the code is compared. It has to leave the session as it was, except that a
+// ROUTE while loading closes the open route, as one with no name does.
 fn Comparison.compare(edit self, command: Command) -> Text {
   line = line_for(command)
-  before = copy @session
+  var if_refused = copy @session
+  if command is :load(:route(_)) and @model.pass == 0 {
+    expect if_refused.respond("ROUTE") fails :usage(_)
+  }
+
   reply = @session.respond(line) catch refusal {
-    expect @session == before
+    expect @session == if_refused
     refusal.reply().words().list()[..2].join(" ") + "\n"
   }
 
@@ -69,7 +74,12 @@ fn random_name(edit rng: Rng, word: Str, count: Size) -> Text {
 
 fn random_flaw(edit rng: Rng) -> Load { :flaw(rng.below(12), flaws[rng.below(flaws.size)]) }
 
-fn random_load(edit rng: Rng, houses: Size) -> Load {
+fn random_load(edit rng: Rng, model: Model, houses: Size) -> Load {
+  // A closed route is soon carried on, or the exercises would have few stops.
+  if model.open_route is none and model.routes.last() is some(latest) and rng.below(2) == 0 {
+    return :route(latest)
+  }
+
   match rng.below(16) {
     0 => :setup(1 + rng.below(4), rng.below(5))
     1..=2 => :route(random_name(edit rng, if rng.below(6) == 0 { "long walk" } else { "walk" }, 4))
@@ -127,11 +137,14 @@ fn compare_exercise(seed: Int, has_doubts: Bool) -> Text {
   var rng = random.new(seed), comparison = Comparison {}
   houses = 2 + rng.below(10)
   eagerness = rng.below(4)  // An eager trainee makes more rejects, and tries more with them.
-  for _ in 0..rng.below(80) { comparison.send(:load(random_load(edit rng, houses))) }
+  for _ in 0..rng.below(80) {
+    comparison.send(:load(random_load(edit rng, comparison.model, houses)))
+  }
+
   for _ in 0..3 * eagerness { comparison.send(:load(random_flaw(edit rng))) }
   for _ in 0..100 {
     comparison.send(match rng.below(20) {
-      0 => :load(random_load(edit rng, houses))
+      0 => :load(random_load(edit rng, comparison.model, houses))
       1 => :plan
       else => :work(random_work(edit rng, comparison.model))
     })
@@ -149,7 +162,7 @@ fn compare_exercise(seed: Int, has_doubts: Bool) -> Text {
   comparison.transcript
 }
 
-test "every reply is the model's, and a refused command changes nothing" (seed: Int) {
+test "every reply is the model's, and a refusal changes only the open route" (seed: Int) {
   _ = compare_exercise(seed, has_doubts: false)
 }
 
@@ -159,7 +172,7 @@ test "the same holds when trays are taken back" (seed: Int) {
 
 // Without this, a change to the odds above could leave the comparison with little to compare.
 test "the random exercises meet every kind of event and refusal" {
-  transcripts = List.filled_by(40, seed => compare_exercise(seed, has_doubts: false))
+  transcripts = List.filled_by(100, seed => compare_exercise(seed, has_doubts: false))
     + List.filled_by(40, seed => compare_exercise(seed, has_doubts: true))
   wanted = [
     "ERR usage",

@@ -44,11 +44,11 @@ pub data FedTray { tray: Tray, ids: List<Int> }
 pub type Model {
   bins: Int = 4,
   capacity: Int = 10,
-  routes: List<Text> = [],
-  open_route: Text? = none,
+  pub readonly routes: List<Text> = [],
+  pub readonly open_route: Text? = none,
   pub readonly stops: List<Stop> = [],
-  pieces: List<Piece> = [],  // In the order that they came to where they are.
-  pass: Int = 0,             // This is 0 until the first START.
+  pieces: List<Piece> = [],    // In the order that they came to where they are.
+  pub readonly pass: Int = 0,  // This is 0 until the first START.
   pub readonly rack: List<Tray> = [],
   pub readonly fed: List<FedTray> = [],
   misplaced: List<Text> = [],

@@ -1,4 +1,4 @@
-// Why a command was refused. A refused command changes nothing.
+// Why a command was refused. Only a refused ROUTE changes anything: it closes the open route.
 
 pub type Refusal =
   | unknown_command

@@ -17,9 +17,12 @@ pub data Stop { route: Size, address: Address }
 pub type Routes {
   pub readonly names: List<RouteName> = [],
   pub readonly stops: List<Stop> = [],
+  is_latest_open: Bool = false,  // Only the latest route can take stops, and only while it's open.
   name_keys: Set<Text> = Set(),
   stops_by_address_key: Map<Text, Size> = Map(),
 }
+  claim if @is_latest_open { @names.size > 0 }
+
   // Each route's stops have one stretch of numbers, after those of the routes before it.
   claim every stop in @stops { stop.route < @names.size }
   claim every j in 0..@stops.size {
@@ -44,7 +47,9 @@ pub spec fn Stop.has_address(self, address: Address) -> Bool {
 }
 
 // The route that the next stop would join.
-pub spec fn Routes.open_route(self) -> Size? { Size.of(@names.size - 1) }
+pub spec fn Routes.open_route(self) -> Size? {
+  if @is_latest_open { Size.of(@names.size - 1) } else { none }
+}
 
 pub spec fn Routes.has_open(self, name: RouteName) -> Bool {
   @open_route() is some(at) and unicode.name_key(@names[at]) == unicode.name_key(name)
@@ -52,29 +57,48 @@ pub spec fn Routes.has_open(self, name: RouteName) -> Bool {
 
 pub fn Routes.new() -> Routes { Routes {} }
 
-pub fn Routes.begin_route(edit self, name: RouteName) {
-  claim if succeeds { @names == old @names + [name] and @stops == old @stops }
+// Begins a route, or carries on the latest. Returns its name as it was first loaded.
+pub fn Routes.begin_route(edit self, name: RouteName) -> RouteName {
+  claim if succeeds { @has_open(name) and @stops == old @stops }
   claim if fails { identical(self, old self) }
+  claim if (old @names).last() is some(latest)
+      and unicode.name_key(latest) == unicode.name_key(name) {
+    succeeds and result == latest and @names == old @names
+  } else if succeeds {
+    result == name and @names == old @names + [name]
+  }
+
+  key = unicode.name_key(name)
+  if @names.last() is some(latest) and unicode.name_key(latest) == key {
+    @is_latest_open = true
+    return latest
+  }
 
   if @names.size >= max_routes { fail Refusal.over_quota(max_routes, "routes") }
-  if not @name_keys.add(unicode.name_key(name)) { fail Refusal.duplicate_route }
+  if not @name_keys.add(key) { fail Refusal.duplicate_route }
   @names.push(name)
+  @is_latest_open = true
+  name
 }
 
-// Adds a stop to the end of the latest route.
+pub fn Routes.close_route(edit self) { @is_latest_open = false }
+
+pub spec fn Routes.closed(self) -> Routes { Routes { ..self, is_latest_open: false } }
+
+// Adds a stop to the end of the open route.
 pub fn Routes.add_stop(edit self, address: Address) {
   claim if succeeds {
     @stops == old @stops + [Stop { route: @names.size - 1, address }]
   }
 
-  claim @names == old @names
+  claim @names == old @names and @open_route() == (old self).open_route()
   claim fails
-    == (@names.size == 0
+    == (@open_route() is none
       or old @stops.size >= 20_000
       or any stop in old @stops { stop.has_address(address) })
   claim if fails { identical(self, old self) }
 
-  if @names.is_empty() { fail Refusal.no_route }
+  if not @is_latest_open { fail Refusal.no_route }
   if @stops.size >= max_stops { fail Refusal.over_quota(max_stops, "stops") }
   if @find_stop(address) is not none { fail Refusal.duplicate_address }
   @stops_by_address_key[unicode.name_key(address)] = @stops.size

@@ -4,7 +4,7 @@ import ./job { Job, too_many_reruns }
 import ./mail { Letter, Mail, in_walking_order }
 import ./operations
 import ./plan { BinCount, Capacity, Plan }
-import ./protocol { Load, Operation, Question, Recovery }
+import ./protocol { Command, Load, Operation, Question, Recovery }
 import ./recovery
 import ./refusal { Refusal }
 import ./reports
@@ -38,8 +38,14 @@ pub fn Session.respond(edit self, line: [u8]) -> Text {
   // A panic would cost the trainee the exercise, and the other claims would say nothing of it.
   claim never panics except [too_many_reruns]
 
-  // A refused command changes nothing.
-  claim if fails { identical(self, old self) }
+  // A refused command changes nothing, except that a ROUTE while loading closes the open route.
+  claim if fails {
+    if protocol.is_route(line) and old @job is none {
+      identical(self, Session { ..old self, routes: (old @routes).closed() })
+    } else {
+      identical(self, old self)
+    }
+  }
 
   // Sorting begins exactly when there's mail, and the bins can tell the stops apart.
   claim if protocol.parse(line) returns :operate(:start) and old @job is none {
@@ -141,7 +147,15 @@ pub fn Session.respond(edit self, line: [u8]) -> Text {
     result == reports.result(@routes, @finished_mail())
   }
 
-  match protocol.parse(line) {
+  @carry_out(protocol.parse(line)) catch refusal {
+    // The stops that were sent behind a ROUTE aren't meant for the route before it.
+    if @job is none and protocol.is_route(line) { @routes.close_route() }
+    fail refusal
+  }
+}
+
+fn Session.carry_out(edit self, command: Command) -> Text {
+  match command {
     :load(load) => @load(load)
     :operate(operation) => @operate(operation)
     :recover(action) => @recover(action)
@@ -157,10 +171,7 @@ fn Session.load(edit self, load: Load) -> Text {
   if @job is not none { fail Refusal.already_started }
 
   match load {
-    :route(name) => {
-      @routes.begin_route(name)
-      "OK route {name}\n"
-    }
+    :route(name) => "OK route {@routes.begin_route(name)}\n"
     :stop(address) => {
       @routes.add_stop(address)
       "OK {@routes.describe(@routes.stops.size - 1)}\n"

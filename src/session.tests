@@ -16,8 +16,8 @@ test "stops are numbered straight on from one route to the next" {
 test "a route or an address can't be given twice, however it's capitalized" {
   var session = Session.new()
   for line in ["ROUTE north", "STOP 2 Église", "ROUTE south"] { _ = session.ask(line) }
-  expect session.ask("ROUTE North") == "ERR duplicate there's already a route with that name"
   expect session.ask("STOP 2 éGLISE") == "ERR duplicate that address is already a stop"
+  expect session.ask("ROUTE North") == "ERR duplicate there's already a route with that name"
 }
 
 // These come with text that's pasted from a web page, or typed on a Japanese keyboard.
