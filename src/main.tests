@@ -36,6 +36,26 @@ test "a line of spaces of any kind is blank" with scenarios {
   })
 }
 
+test "a line of invisible characters is blank" with scenarios {
+  with_server(() => {
+    expect send("a", "\u{200b}\nROUTE a\n\u{200b}\n\u{feff} \u{ad}\n") == "OK route a\n"
+  })
+}
+
+test "a file can begin with a byte order mark" with scenarios {
+  with_server(() => {
+    expect send("a", "\u{feff}SETUP 2 9\n") == "OK bins 2 capacity 9\n"
+  })
+}
+
+test "invisible characters count toward a line's 1,024 bytes, and no other limit" with scenarios {
+  with_server(() => {
+    line = "ROUTE a{"\u{200b}".repeat(339)}"
+    expect send("a", "{line}\n{line}\u{ad}\n")
+      == "OK route a\nERR too-long a line can have at most 1024 bytes\n"
+  })
+}
+
 test "a first line that's too long closes the connection" with scenarios {
   with_server(() => {
     reply = write_bytes("a", "STOP {"x".repeat(1_020)}\n", 1s)
@@ -72,6 +92,13 @@ test "no bad line costs a trainee the exercise" (filler: List<u8>, repeats: Repe
     reply = write_bytes("a", line, 1s).bytes().utf8_lossy()
     expect reply.starts_with("ERR ") and reply.count("\n") == 1
     expect send("a", "STATUS\n") == "OK loading stops 1 letters 3\n"
+  })
+}
+
+test "a line that's too long doesn't count as a ROUTE" with scenarios {
+  with_server(() => {
+    expect send("a", "ROUTE a\nROUTE {"b".repeat(1_024)}\n").contains("ERR too-long ")
+    expect send("a", "STOP A\n") == "OK stop 1 route a address A\n"
   })
 }
 

@@ -40,6 +40,53 @@ test "no kind of space makes a name or an address, or joins two words into one" 
   }
 }
 
+test "a line is read as if it didn't have its invisible characters" {
+  var session = session_with_stops(1)
+  session.play("""
+    > STOP 1 Elm St\u{200b}
+    ERR duplicate that address is already a stop
+    > LETTER \u{200e}1 E\u{2060}lm St\u{200f}
+    OK letter 1 stop 1 route elm address 1 Elm St
+    > STOP 2 Linden\u{ad}weg
+    OK stop 2 route elm address 2 Lindenweg
+    > STOP \u{200b}
+    ERR usage STOP address (up to 100 bytes)
+    > ROUTE \u{200b}
+    ERR usage ROUTE name (one word, up to 32 bytes)
+    """)
+}
+
+test "curly apostrophes match a plain one, and replies keep the one that was loaded" {
+  var session = session_with_stops(0)
+  session.play("""
+    > STOP 3 O\u{2019}Neil Rd
+    OK stop 1 route elm address 3 O\u{2019}Neil Rd
+    > STOP 3 O'Neil Rd
+    ERR duplicate that address is already a stop
+    > LETTER 3 o'neil rd
+    OK letter 1 stop 1 route elm address 3 O\u{2019}Neil Rd
+    > LETTER 3 ONeil Rd
+    ERR unknown-address that address isn't a stop on any route
+    """)
+  session.tell(["FLAW 1 unreadable", "LETTER 3 O'Neil Rd", "START"])
+  expect session.ask("KEY 1 3 O\u{2018}Neil Rd") == "OK feeder 1"
+}
+
+test "the longest address is found with curly apostrophes, though they take more bytes" {
+  var session = session_with_stops(0)
+  (plain, curly) = ("o'".repeat(50), "o\u{2019}".repeat(50))
+  expect session.ask("STOP {curly}").starts_with("ERR usage ")
+  session.tell(["STOP {plain}", "LETTER {curly}", "LETTER {curly}", "FLAW 1 unreadable", "START"])
+  expect session.ask("KEY 1 {curly}") == "OK feeder 1"
+}
+
+test "other look-alikes stay distinct" {
+  var session = session_with_stops(0)
+  session.tell(["STOP O'Neil", "STOP ONeil"])
+  mark = each("`", "\u{b4}", "\u{2bc}", "\u{201b}", "\u{2032}", "\u{200c}", "\u{200d}")
+  expect session.ask("STOP O{mark}Neil") == "OK stop 3 route elm address O{mark}Neil"
+}
+
 test "a malformed command is answered with its usage" {
   var session = Session.new()
   expect session.ask(each("ROUTE", "ROUTE a b"))
