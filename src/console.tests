@@ -32,7 +32,22 @@ fn line_for(command: Command) -> Text {
   }
 }
 
+// The same line, with invisible characters anywhere in it, and with more spaces between its words.
+fn pasted(edit rng: Rng, line: Str) -> Text {
+  invisible = ['\u{ad}', '\u{200b}', '\u{200e}', '\u{200f}', '\u{2060}', '\u{feff}']
+  var text = ""
+  for c in " {line} ".chars {
+    for _ in 0..if c == ' ' { 1 + rng.below(2) } else { 1 } {
+      if rng.below(6) == 0 { text.push_char(invisible[rng.below(invisible.size)]) }
+      text.push_char(c)
+    }
+  }
+
+  text.trim()
+}
+
 type Comparison {
+  paste_rng: Rng,
   session: Session = Session.new(),
   model: Model = Model.new(),
   transcript: Text = "",
@@ -40,8 +55,7 @@ type Comparison {
 
 // Of a refusal, only the code is compared. It has to leave the session as it was, except that a
 // ROUTE while loading closes the open route, as one with no name does.
-fn Comparison.compare(edit self, command: Command) -> Text {
-  line = line_for(command)
+fn Comparison.compare(edit self, command: Command, line: Str) -> Text {
   var if_refused = copy @session
   if command is :load(:route(_)) and @model.pass == 0 {
     expect if_refused.respond("ROUTE") fails :usage(_)
@@ -59,16 +73,20 @@ fn Comparison.compare(edit self, command: Command) -> Text {
 
 // After each command, every letter and every total has to be where the model has it.
 fn Comparison.send(edit self, command: Command) {
-  reply = @compare(command)
+  reply = @compare(command, pasted(edit @paste_rng, line_for(command)))
   @transcript.add("> {line_for(command)}\n{reply}")
-  for question in [Command.status, :letters, :rejects, :result, :batch] { _ = @compare(question) }
+  for question in [Command.status, :letters, :rejects, :result, :batch] {
+    _ = @compare(question, line_for(question))
+  }
 }
 
 const flaws: List<Text> = ["unreadable", "double1", "double2", "jam1", "jam2"]
 
-// There are few names, in either case, so that the same one often comes up again.
+const apostrophes: List<Text> = ["'", "\u{2018}", "\u{2019}"]
+
+// There are few names, in either case and with any apostrophe, so that one often comes up again.
 fn random_name(edit rng: Rng, word: Str, count: Size) -> Text {
-  name = "{word}{rng.below(count)}"
+  name = "{word}{rng.below(count)}{apostrophes[rng.below(apostrophes.size)]}s"
   if rng.below(2) == 0 { name } else { name.upper_ascii() }
 }
 
@@ -134,7 +152,7 @@ fn random_recovery(edit rng: Rng, model: Model) -> Command {
 // Returns the commands and their replies. A trainee who has doubts keeps taking trays back, and so
 // seldom gets as far as a rerun.
 fn compare_exercise(seed: Int, has_doubts: Bool) -> Text {
-  var rng = random.new(seed), comparison = Comparison {}
+  var rng = random.new(seed), comparison = Comparison { paste_rng: random.new(seed) }
   houses = 2 + rng.below(10)
   eagerness = rng.below(4)  // An eager trainee makes more rejects, and tries more with them.
   for _ in 0..rng.below(80) {

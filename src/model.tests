@@ -62,6 +62,18 @@ fn refuse_if(is_refused: Bool, code: Str) {
   if is_refused { fail Refused { code } }
 }
 
+fn is_apostrophe(c: Char) -> Bool { c is '\'' | '\u{2018}' | '\u{2019}' }
+
+fn is_same(name: Str, other: Str) -> Bool {
+  (ours, theirs) = (name.lower_ascii().char_list(), other.lower_ascii().char_list())
+  if ours.size != theirs.size { return false }
+  for at, c in ours {
+    if c != theirs[at] and not (is_apostrophe(c) and is_apostrophe(theirs[at])) { return false }
+  }
+
+  true
+}
+
 // Returns the lines of the reply.
 pub fn Model.respond(edit self, command: Command) -> List<Text> {
   match command {
@@ -97,9 +109,9 @@ fn Model.load(edit self, load: Load) -> Text {
       "OK bins {bins} capacity {capacity}"
     }
     :route(name) => {
-      if not @routes.any(other => other.equals_no_case_ascii(name)) { @routes.push(name) }
+      if not @routes.any(other => is_same(other, name)) { @routes.push(name) }
       latest = @routes[@routes.size - 1]
-      refuse_if(not latest.equals_no_case_ascii(name), "duplicate")
+      refuse_if(not is_same(latest, name), "duplicate")
       @open_route = latest
       "OK route {latest}"
     }
@@ -123,7 +135,7 @@ fn Model.load(edit self, load: Load) -> Text {
 }
 
 fn Model.find_stop(self, address: Str) -> Int? {
-  @stops.find_where(stop => stop.address.equals_no_case_ascii(address)).map(at => at + 1)
+  @stops.find_where(stop => is_same(stop.address, address)).map(at => at + 1)
 }
 
 fn Model.describe(self, stop: Int) -> Text {
