@@ -18,11 +18,12 @@
 12. Taking a tray back never touches a letter that has already left the feeder.
 13. Once I've sent a command, no pause in my typing of under an hour costs me the exercise.
 14. A stop only ever joins the route that my latest ROUTE named.
+15. Addresses that differ only in case, spacing, the six invisible characters that README.md lists or the kind of apostrophe are one stop.
 
 ## Other rules
 - All the routes share one plan, and come out one after another in the order that they were loaded. A letter that's among another route's mail is out of place.
 - Commands, route names and addresses ignore case and extra spaces. Any kind of white space counts as a space, such as a tab or a no-break space. An address can be a stop only once, on any route.
-- A route's name is one word of up to 32 bytes, and an address has up to 100. Neither may have control characters, other than white space.
+- A route's name is one word of up to 32 bytes, and an address has up to 100. Neither may have control characters, other than white space. A curly apostrophe takes three of those bytes in ROUTE and STOP, but only one in LETTER and KEY, so that they can find any stop.
 - A ROUTE closes the open route whatever it's refused for, even the quota. The latest route is the last that was accepted, and can be named again with the quota full, but not once sorting has begun.
 - A letter for an address that isn't a stop is refused as it's loaded, and gets no number.
 - A letter has at most one flaw, and the last one that's given counts.
@@ -49,5 +50,4 @@
 - Blank lines are ignored. A connection is closed if its first line isn't a command, is too long or takes a minute from its first byte, if a long reply goes unread for a minute, or after an hour of silence, within a line or between lines.
 - Trainees don't share a machine. Each connection has its own, which ends with it, and nothing is saved.
 - A console has to read its replies as it goes. One that sends a few megabytes first can stall, and is cut off a minute later.
-- A console mustn't begin with a byte order mark. Its first line then isn't a command, so it's disconnected.
 - The server has to be out of strangers' reach. There's one sorter for about each 96 MB of memory, and anyone who sends a command and then a byte an hour keeps one, so a single client could take them all.

@@ -87,6 +87,8 @@ A reject can go round again in the first pass, by `REFEED` or `KEY`. Later on it
 ## Commands
 A command is one line of UTF-8, of up to 1,024 bytes, so hundreds of trays or rejects take several commands to name. Its reply ends with a line that begins with `OK`, or is the one line `ERR code explanation`, and then nothing has changed, except after a refused `ROUTE`. `BYE reason` means that the server is closing the connection. A console may send commands ahead, but it has to read the replies as it goes.
 
+A line is read as if it didn't have U+00AD, U+200B, U+200E, U+200F, U+2060 or U+FEFF, which are invisible and count only toward its 1,024 bytes. In addresses and route names, U+2018 and U+2019 match a plain apostrophe, and replies keep the one that was loaded. Case and spacing don't matter either, or whether an accent is typed as a character of its own. **Other look-alikes stay distinct,** such as a backtick and an apostrophe, a dash and a hyphen, or a Cyrillic and a Latin A.
+
 A first line has a minute to arrive. Once a console has sent a command, it can pause for up to an hour, even partway through a line.
 
 | Before the first START | |
@@ -143,6 +145,7 @@ They're about what happens in the machine. **What a reply tells you of it is onl
 12. `UNFEED` is accepted exactly when it's the second pass, and each tray is named once, has been fed and still has all its letters on the feeder. It changes nothing in the bins, on the shelves, in a jam or among the rejects.
 13. Pauses are only tested.
 14. A `ROUTE` while loading leaves the route that it names open, or none if it's refused. Short of `RESET`, no other line changes which is open. Only `STOP` adds a stop, and only to the open route. Which lines count as a `ROUTE` is only tested.
+15. Which spellings are the same address is only tested.
 
 It's also proved that:
 - Once sorting has begun, the commands under "At the machine" and "With the rejects" are accepted exactly when the stage and what they name allow it.
@@ -159,7 +162,7 @@ Beside the replies and what's named above, the proofs leave out:
 - connections
 
 These are the main tests:
-- src/console.tests sends commands at random, and compares every reply with a plain model that shares no code with the program. The model has every command but `MAIL` and `HELP`.
+- src/console.tests sends commands at random, with invisible characters and every apostrophe, and compares every reply with a plain model that shares no code with the program. The model has every command but `MAIL` and `HELP`.
 - src/trainee.tests fumbles at random, and checks from the replies that just the trays out of sequence are blamed, that `UNFEED` moves only its tray's letters, that one careful rerun still mends the order, and that `FILE` then delivers every letter.
 - src/main.tests tries connections on a simulated network, with pauses drawn at random.
 - test/run.stet runs a class of consoles and the largest exercises on the built server, one of which files 50,000 letters at once. Another takes back 50,000 trays.

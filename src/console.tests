@@ -190,7 +190,7 @@ test "the same holds when trays are taken back" (seed: Int) {
 
 // Without this, a change to the odds above could leave the comparison with little to compare.
 test "the random exercises meet every kind of event and refusal" {
-  transcripts = List.filled_by(100, seed => compare_exercise(seed, has_doubts: false))
+  transcripts = List.filled_by(300, seed => compare_exercise(seed, has_doubts: false))
     + List.filled_by(40, seed => compare_exercise(seed, has_doubts: true))
   wanted = [
     "ERR usage",

@@ -3,7 +3,7 @@ import unicode
 import ./mail { Flaw, Percent }
 import ./plan { BinCount, Capacity }
 import ./refusal { Refusal }
-import ./routes { Address, RouteName }
+import ./routes { Address, RouteName, plain_apostrophes }
 
 pub type Command = load(Load) | operate(Operation) | recover(Recovery) | ask(Question) | reset
 
@@ -62,17 +62,35 @@ table Verb | usage: Str {
 
 pub fn usages() -> List<Text> { Verb.all.map(verb => copy verb.usage) }
 
-pub fn is_blank(line: [u8]) -> Bool { line.utf8() is some(text) and unicode.trim(text).is_empty() }
+// These come with text that's pasted or saved from an editor, and a trainee can't see them.
+fn is_invisible(c: Char) -> Bool {
+  c is '\u{ad}' | '\u{200b}' | '\u{200e}' | '\u{200f}' | '\u{2060}' | '\u{feff}'
+}
+
+// Returns none if the line isn't UTF-8.
+fn visible_text(line: [u8]) -> Text? {
+  var text = ""
+  for c in (try line.utf8()).chars {
+    if not is_invisible(c) { text.push_char(c) }
+  }
+
+  text
+}
+
+pub fn is_blank(line: [u8]) -> Bool {
+  line.utf8() is some(text) and text.chars.all(c => c.is_space() or is_invisible(c))
+}
 
 // Whether the line's first word is ROUTE, whatever is wrong with the rest.
 pub fn is_route(line: [u8]) -> Bool {
-  line.utf8() is some(text)
+  visible_text(line) is some(text)
     and unicode.words(text).first() is some(first)
     and Verb.from_name(first.lower_ascii()) == :route
 }
 
 pub fn parse(line: [u8]) -> Command {
-  words = unicode.words(line.utf8() else fail Refusal.unknown_command)
+  text = visible_text(line) else fail Refusal.unknown_command
+  words = unicode.words(text)
   first = words.first() else fail Refusal.unknown_command
   verb = Verb.from_name(first.lower_ascii()) else fail Refusal.unknown_command
   parse_arguments(verb, words[1..]) else fail Refusal.usage(verb.usage)
@@ -85,7 +103,7 @@ fn parse_arguments(verb: Verb, arguments: [Str]) -> Command? {
     (:setup, [bins, capacity]) => :load(
       :setup(try BinCount.of(try parse_number(bins)), try Capacity.of(try parse_number(capacity)))
     )
-    (:letter, _) => :load(:letter(try Address.of(arguments.join(" "))))
+    (:letter, _) => :load(:letter(try address_to_find(arguments)))
     (:mail, [count, seed]) => :load(try parse_mail(count, seed, "0"))
     (:mail, [count, seed, flawed]) => :load(try parse_mail(count, seed, flawed))
     (:flaw, [id, flaw]) =>
@@ -98,8 +116,7 @@ fn parse_arguments(verb: Verb, arguments: [Str]) -> Command? {
     (:clear, []) => :operate(:clear)
     (:rerun, []) => :operate(:rerun)
     (:refeed, [_, ..]) => :recover(:refeed(try parse_numbers(arguments)))
-    (:key, [id, _, ..]) =>
-      :recover(:key(try parse_number(id), Address.of(arguments[1..].join(" "))))
+    (:key, [id, _, ..]) => :recover(:key(try parse_number(id), address_to_find(arguments[1..])))
     (:file, []) => :recover(:file_all)
     (:file, _) => :recover(:file(try parse_numbers(arguments)))
     (:plan, []) => :ask(:plan)
@@ -113,6 +130,9 @@ fn parse_arguments(verb: Verb, arguments: [Str]) -> Command? {
     else => none
   }
 }
+
+// A curly apostrophe takes three bytes, which mustn't make an address too long to find its stop.
+fn address_to_find(words: [Str]) -> Address? { Address.of(plain_apostrophes(words.join(" "))) }
 
 fn parse_number(word: Str) -> Int? { word.parse_digits(10) }
 

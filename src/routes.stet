@@ -12,6 +12,13 @@ pub type Address = Text where is_printable(it) and 1 <= it.size <= 100
 
 fn is_printable(text: Str) -> Bool { text.chars.all(c => not c.is_unsafe_to_print()) }
 
+pub fn plain_apostrophes(text: Str) -> Text {
+  text.replace("\u{2018}", "'").replace("\u{2019}", "'")
+}
+
+// Two names, or two addresses, are the same if they have the same key.
+fn key_of(text: Str) -> Text { unicode.name_key(plain_apostrophes(text)) }
+
 pub data Stop { route: Size, address: Address }
 
 pub type Routes {
@@ -35,16 +42,12 @@ pub type Routes {
   }
 
   // The index has each stop under its own address, and has nothing else.
-  claim every at, stop in @stops {
-    @stops_by_address_key.get(unicode.name_key(stop.address)) == at
-  }
+  claim every at, stop in @stops { @stops_by_address_key.get(key_of(stop.address)) == at }
   claim every key, at in @stops_by_address_key {
-    at < @stops.size and unicode.name_key(@stops[at].address) == key
+    at < @stops.size and key_of(@stops[at].address) == key
   }
 
-pub spec fn Stop.has_address(self, address: Address) -> Bool {
-  unicode.name_key(@address) == unicode.name_key(address)
-}
+pub spec fn Stop.has_address(self, address: Address) -> Bool { key_of(@address) == key_of(address) }
 
 // The route that the next stop would join.
 pub spec fn Routes.open_route(self) -> Size? {
@@ -52,7 +55,7 @@ pub spec fn Routes.open_route(self) -> Size? {
 }
 
 pub spec fn Routes.has_open(self, name: RouteName) -> Bool {
-  @open_route() is some(at) and unicode.name_key(@names[at]) == unicode.name_key(name)
+  @open_route() is some(at) and key_of(@names[at]) == key_of(name)
 }
 
 pub fn Routes.new() -> Routes { Routes {} }
@@ -61,15 +64,14 @@ pub fn Routes.new() -> Routes { Routes {} }
 pub fn Routes.begin_route(edit self, name: RouteName) -> RouteName {
   claim if succeeds { @has_open(name) and @stops == old @stops }
   claim if fails { identical(self, old self) }
-  claim if (old @names).last() is some(latest)
-      and unicode.name_key(latest) == unicode.name_key(name) {
+  claim if (old @names).last() is some(latest) and key_of(latest) == key_of(name) {
     succeeds and result == latest and @names == old @names
   } else if succeeds {
     result == name and @names == old @names + [name]
   }
 
-  key = unicode.name_key(name)
-  if @names.last() is some(latest) and unicode.name_key(latest) == key {
+  key = key_of(name)
+  if @names.last() is some(latest) and key_of(latest) == key {
     @is_latest_open = true
     return latest
   }
@@ -101,7 +103,7 @@ pub fn Routes.add_stop(edit self, address: Address) {
   if not @is_latest_open { fail Refusal.no_route }
   if @stops.size >= max_stops { fail Refusal.over_quota(max_stops, "stops") }
   if @find_stop(address) is not none { fail Refusal.duplicate_address }
-  @stops_by_address_key[unicode.name_key(address)] = @stops.size
+  @stops_by_address_key[key_of(address)] = @stops.size
   @stops.push(Stop { route: @names.size - 1, address })
 }
 
@@ -110,7 +112,7 @@ pub fn Routes.find_stop(self, address: Address) -> Size? {
   claim every at, stop in @stops { (result == at) == stop.has_address(address) }
   claim if result is some(at) { at < @stops.size }
 
-  @stops_by_address_key.get(unicode.name_key(address))
+  @stops_by_address_key.get(key_of(address))
 }
 
 pub fn Routes.describe(self, stop: Size) -> Text {
