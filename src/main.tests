@@ -1,4 +1,5 @@
 // These tests run the real main on a simulated network and clock.
+import net
 import tasks
 import server/listener
 import server/scenarios { checkpoint, send_sigterm, wait, write_bytes }
@@ -10,6 +11,20 @@ fn with_server(scenario: fn()) {
 // Sends text on the named connection, which stays open, and returns what arrives within a second.
 fn send(connection: Str, text: Str) -> Text {
   write_bytes(connection, text, 1s).bytes().utf8_lossy()
+}
+
+// Sends bytes on a new connection and closes its sending side, as a pipe does. Returns all that
+// arrives before the server closes the connection.
+fn pipe(bytes: [u8]) -> Text {
+  socket = net.connect("127.0.0.1", 8090)
+  expect Net.write(socket, bytes) is :sent
+  Net.shutdown(socket)
+  var replies = List<u8>()
+  loop {
+    outcome = net.read_or_idle(socket, edit replies, 4_096, 5s)
+    if outcome is :closed { return replies.utf8_lossy() }
+    expect outcome is :ok(_)
+  }
 }
 
 test "consoles that work at once each have their own routes" with scenarios {
@@ -106,6 +121,14 @@ test "a line can have 1,024 bytes" with scenarios {
   ending = each("\n", "\r\n")
   with_server(() => {
     expect send("a", "{"ROUTE north".pad_end(1_024)}{ending}") == "OK route north\n"
+  })
+}
+
+test "a file's last command is answered without a line ending" with scenarios {
+  with_server(() => {
+    loaded = "OK route a\nOK stop 1 route a address A\n"
+    expect pipe("ROUTE a\nSTOP A\nLETTER A") == "{loaded}OK letter 1 stop 1 route a address A\n"
+    expect pipe("ROUTE a\nSTOP A\n ") == loaded
   })
 }
 
