@@ -132,6 +132,25 @@ test "a file's last command is answered without a line ending" with scenarios {
   })
 }
 
+// The last line is good, bad or blank, is short or about as long as a line can be, and may be
+// first.
+test "a file gets the same replies with or without its last line ending" (tail: List<u8>)
+    with scenarios {
+  start = each("", "ROUTE a\n")
+  last = each("", "STATUS", "STOP A").pad_end(each(0, 1_023, 1_024, 1_025, 3_000))
+  file = concat([start, last, tail.filter(byte => byte != '\n'), each("", "\r")])
+  with_server(() => { expect pipe(file) == pipe(concat([file, "\n"])) })
+}
+
+// The listener reports these as a closed connection too.
+test "what a browser sends isn't taken for a last line" with scenarios {
+  request = each(
+    concat(["POST / HTTP/1.1\r\nHost: sorter\r\n\r\nROUTE a\nSTATUS"]),
+    concat([[0x16, 3, 1, 2, 0, 1, 0, 1, 0xfc, 3, 3], "hello".repeat(8)]),
+  )
+  with_server(() => { expect pipe(request) == "" })
+}
+
 test "a first line can come late and in pieces, but can't take a minute" with scenarios {
   blank = each("", "\n")
   with_server(() => {
