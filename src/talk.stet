@@ -25,7 +25,7 @@ pub fn handle_connection(edit connection: listener.Connection) {
     connection.mark_idle()  // A shutdown doesn't wait for a connection that is between requests.
     line = next_line(edit connection, has_sent_command) catch :too_long {
       if not has_sent_command { fail listener.EndReason.too_long }
-      connection.skip_line()
+      skip_line(edit connection)
       connection.send(Refusal.too_long(max_line_size).reply())
       continue
     }
@@ -48,9 +48,30 @@ pub fn handle_connection(edit connection: listener.Connection) {
 
 // A client that hasn't sent a command has a minute for a line, counted from the line's first byte.
 fn next_line(edit connection: listener.Connection, has_sent_command: Bool) -> List<u8> {
-  if has_sent_command { return connection.read_line(max_line_size) }
+  if has_sent_command { return read_line(edit connection) }
   _ = connection.peek(1)
-  tasks.limit_waits(first_line_timeout, () => connection.read_line(max_line_size))
+  tasks.limit_waits(first_line_timeout, () => read_line(edit connection))
+}
+
+// The end of the input also ends a line, since a file's last one may have no ending.
+fn read_line(edit connection: listener.Connection) -> List<u8> {
+  connection.read_line(max_line_size) catch :closed {
+    rest = copy connection.buffered()
+    if rest.is_empty() { fail listener.EndReason.closed }
+    line = rest.strip_suffix("\r") else rest
+    if line.size > max_line_size { fail listener.EndReason.too_long }
+    connection.skip(rest.size)
+    line
+  }
+}
+
+// The listener's own skip_line can't be followed by a reply if it meets the end of the input.
+fn skip_line(edit connection: listener.Connection) {
+  loop {
+    if connection.buffered().find('\n') is some(at) { return connection.skip(at + 1) }
+    connection.skip(connection.buffered_size())
+    connection.fill_buffer() catch :closed { return }
+  }
 }
 
 // The listener calls this whenever a connection ends, unless handle_connection returned normally.

@@ -9,6 +9,10 @@ import server/listener { Connection }
 // Returns the lines of the reply.
 fn ask(edit console: Connection, command: Str) -> List<Text> {
   console.send("{command}\n")
+  read_reply(edit console)
+}
+
+fn read_reply(edit console: Connection) -> List<Text> {
   var lines = List<Text>()
   loop {
     line = console.read_line(1_024).utf8_lossy()
@@ -175,6 +179,14 @@ fn fill_quotas(edit console: Connection) {
   _ = demand(edit console, "START", "ERR too-many-stops")
 }
 
+// The console closes its sending side after a line with no ending, whose reply is the longest.
+fn end_like_a_file(edit console: Connection, socket: net.Conn) {
+  console.send("LETTERS")
+  console.flush()
+  Net.shutdown(socket)
+  if read_reply(edit console).size != 50_001 { panic("the last command's reply was cut short") }
+}
+
 fn main() {
   program = Env.get("PROGRAM") else panic("PROGRAM isn't set")
   port = settings.port("PORT") else panic("PORT isn't set")
@@ -188,7 +200,10 @@ fn main() {
     socket = net.connect("127.0.0.1", port)
     var console = listener.wrap_outgoing(socket.id(), 60s)
     match i {
-      0 => fill_quotas(edit console)
+      0 => {
+        fill_quotas(edit console)
+        end_like_a_file(edit console, socket)
+      }
       1 => run_exercise(edit console, 100, 1, 50_000, i)
       2 => file_everything(edit console)
       3 => send_everything_back(edit console)
