@@ -170,7 +170,7 @@ fn take_everything_back(edit console: Connection) {
 fn fill_quotas(edit console: Connection) {
   load_routes(edit console, 1_000, 20)
   _ = demand(edit console, "MAIL 50000 1 100")
-  for command in ["ROUTE more", "STOP more", "MAIL 1 1"] {
+  for command in ["STOP more", "ROUTE more", "MAIL 1 1"] {
     _ = demand(edit console, command, "ERR quota")
   }
 
