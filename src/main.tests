@@ -71,6 +71,21 @@ test "invisible characters count toward a line's 1,024 bytes, and no other limit
   })
 }
 
+const not_utf8 = "ERR encoding a line has to be in UTF-8\n"
+
+test "a line in Latin-1 is refused for its encoding, and its ROUTE counts" with scenarios {
+  stop = concat(["STOP 2 Gro", [0xdf], "e\n"])
+  route = concat(["ROUTE m", [0xfc], "hle\n"])
+  with_server(() => {
+    replies = write_bytes("a", concat(["ROUTE a\n", stop, "STOP A\n", route]), 1s).bytes()
+    expect replies.utf8_lossy() == "OK route a\n{not_utf8}OK stop 1 route a address A\n{not_utf8}"
+    expect send("a", "STOP B\n") == "ERR no-route begin a ROUTE first\n"
+
+    reply = write_bytes("b", route, 1s)
+    expect reply.bytes() == not_utf8.bytes and reply.is_closed()
+  })
+}
+
 test "a first line that's too long closes the connection" with scenarios {
   with_server(() => {
     reply = write_bytes("a", "STOP {"x".repeat(1_020)}\n", 1s)
