@@ -144,9 +144,22 @@ test "the longest name and address, and the largest setup, are accepted" {
   expect session.ask("SETUP 100 50000") == "OK bins 100 capacity 50000"
 }
 
-test "a line that isn't UTF-8 is no command" {
+test "a line that isn't UTF-8 is told so, and is a refused ROUTE if that's its first word" (
+  before: List<u8>,
+  after: List<u8>,
+) {
+  (start, is_route) = each(
+    ("ROUTE ", true),
+    ("\u{feff} ro\u{ad}ute\u{a0}", true),
+    ("ROUTEx", false),
+    ("STOP ROUTE ", false),
+    ("?", false),
+  )
+
   var session = session_with_stops(1)
-  expect session.respond(concat(["STOP ", [0xff]])) fails :unknown_command
+  reply = session.respond(concat([start, before, [0xfc], after])) catch refusal { refusal.reply() }
+  expect reply.starts_with("ERR encoding ") and reply.contains("UTF-8")
+  expect session.ask("STOP A").starts_with(if is_route { "ERR no-route " } else { "OK stop 2 " })
 }
 
 test "a letter has to be for a stop" {
