@@ -47,7 +47,7 @@
 - The batch is the letters that stand where another stop's letter belongs. They're pulled from the finished mail, run through both passes, and put back into the gaps that they left.
 - A misplaced tray that happened to leave the mail in order gives an empty batch, and RERUN is then refused.
 - A rerun has no flaws. Its trays are numbered from 1 again, and STATUS lists only its own misplaced trays.
-- Blank lines are ignored. A connection is closed if its first line isn't a command, is too long or takes a minute from its first byte, if a long reply goes unread for a minute, or after an hour of silence, within a line or between lines.
+- Blank lines are ignored. A connection is closed if its first line isn't a command, isn't UTF-8, is too long or takes a minute from its first byte, if a long reply goes unread for a minute, or after an hour of silence, within a line or between lines.
 - Trainees don't share a machine. Each connection has its own, which ends with it, and nothing is saved.
 - A console has to read its replies as it goes. One that sends a few megabytes first can stall, and is cut off a minute later.
 - The server has to be out of strangers' reach. There's one sorter for about each 96 MB of memory, and anyone who sends a command and then a byte an hour keeps one, so a single client could take them all.

@@ -87,7 +87,7 @@ A reject can go round again in the first pass, by `REFEED` or `KEY`. Later on it
 ## Commands
 A command is one line of UTF-8, of up to 1,024 bytes, so hundreds of trays or rejects take several commands to name. Its reply ends with a line that begins with `OK`, or is the one line `ERR code explanation`, and then nothing has changed, except after a refused `ROUTE`. `BYE reason` means that the server is closing the connection. A console may send commands ahead, but it has to read the replies as it goes.
 
-A line is read as if it didn't have U+00AD, U+200B, U+200E, U+200F, U+2060 or U+FEFF, which are invisible and count only toward its 1,024 bytes. In addresses and route names, U+2018 and U+2019 match a plain apostrophe, and replies keep the one that was loaded. Case and spacing don't matter either, or whether an accent is typed as a character of its own. **Other look-alikes stay distinct,** such as a backtick and an apostrophe, a dash and a hyphen, or a Cyrillic and a Latin A.
+A line is read as if it didn't have U+00AD, U+200B, U+200E, U+200F, U+2060 or U+FEFF, which are invisible and count only toward its 1,024 bytes. In addresses and route names, U+2018 and U+2019 match a plain apostrophe, and replies keep the one that was loaded. Case and spacing don't matter either, or whether an accent is typed as a character of its own. **Other look-alikes stay distinct,** such as a backtick and an apostrophe, a dash and a hyphen, or a Cyrillic and a Latin A. A line that isn't UTF-8 gets `ERR encoding`, and is a refused `ROUTE` if that's its first word.
 
 A first line has a minute to arrive. Once a console has sent a command, it can pause for up to an hour, even partway through a line. A last line with no ending is answered when the console closes its sending side, so a file can be piped in.
 

@@ -67,10 +67,10 @@ fn is_invisible(c: Char) -> Bool {
   c is '\u{ad}' | '\u{200b}' | '\u{200e}' | '\u{200f}' | '\u{2060}' | '\u{feff}'
 }
 
-// Returns none if the line isn't UTF-8.
-fn visible_text(line: [u8]) -> Text? {
+// Bytes that aren't UTF-8 become U+FFFD, so that such a line still has a first word.
+fn visible_text(line: [u8]) -> Text {
   var text = ""
-  for c in (try line.utf8()).chars {
+  for c in line.utf8_lossy().chars {
     if not is_invisible(c) { text.push_char(c) }
   }
 
@@ -83,13 +83,15 @@ pub fn is_blank(line: [u8]) -> Bool {
 
 // Whether the line's first word is ROUTE, whatever is wrong with the rest.
 pub fn is_route(line: [u8]) -> Bool {
-  visible_text(line) is some(text)
-    and unicode.words(text).first() is some(first)
-    and Verb.from_name(first.lower_ascii()) == :route
+  text = visible_text(line)
+  unicode.words(text).first() is some(first) and Verb.from_name(first.lower_ascii()) == :route
 }
 
 pub fn parse(line: [u8]) -> Command {
-  text = visible_text(line) else fail Refusal.unknown_command
+  claim if succeeds { (result is :load(:route(_))) == is_route(line) }
+
+  if line.utf8() is none { fail Refusal.encoding }
+  text = visible_text(line)
   words = unicode.words(text)
   first = words.first() else fail Refusal.unknown_command
   verb = Verb.from_name(first.lower_ascii()) else fail Refusal.unknown_command

@@ -2,6 +2,7 @@
 
 pub type Refusal =
   | unknown_command
+  | encoding
   | too_long(limit: Int)
   | usage(Text)
   | over_quota(limit: Int, things: Text)
@@ -40,6 +41,7 @@ pub type Refusal =
 pub fn Refusal.reply(self) -> Text {
   explanation: Text = match self {
     :unknown_command => "unknown-command HELP lists the commands"
+    :encoding => "encoding a line has to be in UTF-8"
     :too_long(limit) => "too-long a line can have at most {limit} bytes"
     :usage(form) => "usage {form}"
     :over_quota(limit, things) => "quota an exercise can have at most {limit} {things}"

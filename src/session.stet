@@ -168,6 +168,27 @@ fn Session.carry_out(edit self, command: Command) -> Text {
 }
 
 fn Session.load(edit self, load: Load) -> Text {
+  claim never panics
+  claim if fails { identical(self, old self) } else { old @job is none and @job is none }
+  claim (old @mail.letters).is_prefix_of(@mail.letters)
+  claim (old @routes.stops).is_prefix_of(@routes.stops)
+  claim if succeeds {
+    match load {
+      :route(name) => @routes.has_open(name) and @routes.stops == old @routes.stops
+      :stop(address) => (old @routes).open_route() is some(route)
+        and @routes.stops == old @routes.stops + [Stop { route, address }]
+        and @routes.open_route() == route
+        and @routes.names == old @routes.names
+      else => identical(@routes, old @routes)
+    }
+  }
+
+  claim if succeeds and load is :letter(address) {
+    @mail.letters.last() is some(letter)
+      and @mail.letters == old @mail.letters + [letter]
+      and @routes.stops[letter.stop].has_address(address)
+  }
+
   if @job is not none { fail Refusal.already_started }
 
   match load {

@@ -33,7 +33,7 @@ pub fn handle_connection(edit connection: listener.Connection) {
     if protocol.is_blank(line) { continue }
 
     reply = session.respond(line) catch refusal {
-      if refusal is :unknown_command and not has_sent_command {
+      if refusal is :unknown_command | :encoding and not has_sent_command {
         return connection.send(refusal.reply())
       }
 
