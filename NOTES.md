@@ -1,7 +1,7 @@
 # Notes
 
 ## Open questions
-- Should UNFEED report the trays that it leaves out of sequence? After `FEED 1 2` and `UNFEED 1`, tray 2 will run ahead of tray 1, though it was in sequence when it was fed. The ticket only speaks of dropping reports, but then the mail would be spoiled with no warning, against rules 1 and 4. So for now UNFEED reports tray 2 at once, while it can still be taken back too.
+None.
 
 ## Rules that must always hold
 1. If I feed the trays back in order, each route's letters come out in exact delivery order.

@@ -154,7 +154,7 @@ It's also proved that:
 
 ## What's only tested
 Beside the replies and what's named above, the proofs leave out:
-- how a line is read as a command, and which spellings count as the same address
+- how a line is read as a command, and which spellings count as the same address or route name
 - when the other commands are accepted, such as those that load routes and mail, and the quotas
 - what `SETUP` and `FLAW` store, how `MAIL` chooses its letters, and that `RESET` empties the exercise
 - that `SWEEP` and `FEED` move only what they name, in that order, and that a plain `FILE` goes by letter number
