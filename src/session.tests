@@ -1,48 +1,43 @@
-// Returns the reply as a console sees it, without the last newline.
-fn Session.ask(edit self, line: Str) -> Text {
-  reply = @respond(line) catch refusal { refusal.reply() }
-  reply.trim_end()
+import ./exercise {
+  Exercise, abc_exercise, each_space, elm_street, elm_street_mail, four_waiting_trays,
 }
 
 test "stops are numbered straight on from one route to the next" {
-  var session = Session.new()
-  expect session.ask("STOP 1 Elm St") == "ERR no-route begin a ROUTE first"
-  expect session.ask("ROUTE north") == "OK route north"
-  expect session.ask("stop  1 Elm   St ") == "OK stop 1 route north address 1 Elm St"
-  expect session.ask("ROUTE south") == "OK route south"
-  expect session.ask("STOP 2 Église") == "OK stop 2 route south address 2 Église"
+  var exercise = Exercise.new()
+  expect exercise.ask("STOP 1 Elm St") == "ERR no-route begin a ROUTE first"
+  expect exercise.ask("ROUTE north") == "OK route north"
+  expect exercise.ask("stop  1 Elm   St ") == "OK stop 1 route north address 1 Elm St"
+  expect exercise.ask("ROUTE south") == "OK route south"
+  expect exercise.ask("STOP 2 Église") == "OK stop 2 route south address 2 Église"
 }
 
 test "a route or an address can't be given twice, however it's capitalized" {
-  var session = Session.new()
-  for line in ["ROUTE north", "STOP 2 Église", "ROUTE south"] { _ = session.ask(line) }
-  expect session.ask("STOP 2 éGLISE") == "ERR duplicate that address is already a stop"
-  expect session.ask("ROUTE North") == "ERR duplicate there's already a route with that name"
+  var exercise = Exercise.new()
+  for line in ["ROUTE north", "STOP 2 Église", "ROUTE south"] { _ = exercise.ask(line) }
+  expect exercise.ask("STOP 2 éGLISE") == "ERR duplicate that address is already a stop"
+  expect exercise.ask("ROUTE North") == "ERR duplicate there's already a route with that name"
 }
 
-// These come with text that's pasted from a web page, or typed on a Japanese keyboard.
-fn each_space() -> Text { each<Text>("\t", "\u{a0}", "\u{202f}", "\u{3000}") }
-
 test "an address is the same stop, whatever kind of space it's typed with" {
-  var session = session_with_stops(1)
+  var exercise = elm_street(1)
   space = each_space()
   for address in ["1{space}Elm St", "1 {space}Elm{space}{space}St{space}"] {
-    expect session.ask("STOP {address}") == "ERR duplicate that address is already a stop"
-    expect session.ask("LETTER{space}{address}").ends_with(" stop 1 route elm address 1 Elm St")
+    expect exercise.ask("STOP {address}") == "ERR duplicate that address is already a stop"
+    expect exercise.ask("LETTER{space}{address}").ends_with(" stop 1 route elm address 1 Elm St")
   }
 }
 
 test "no kind of space makes a name or an address, or joins two words into one" {
-  var session = session_with_stops(1)
+  var exercise = elm_street(1)
   space = each_space()
   for line in ["STOP {space}", "ROUTE {space}", "ROUTE oak{space}lane"] {
-    expect session.ask(line).starts_with("ERR usage ")
+    expect exercise.ask(line).starts_with("ERR usage ")
   }
 }
 
 test "a line is read as if it didn't have its invisible characters" {
-  var session = session_with_stops(1)
-  session.play("""
+  var exercise = elm_street(1)
+  exercise.play("""
     > STOP 1 Elm St\u{200b}
     ERR duplicate that address is already a stop
     > LETTER \u{200e}1 E\u{2060}lm St\u{200f}
@@ -57,8 +52,8 @@ test "a line is read as if it didn't have its invisible characters" {
 }
 
 test "curly apostrophes match a plain one, and replies keep the one that was loaded" {
-  var session = session_with_stops(0)
-  session.play("""
+  var exercise = elm_street(0)
+  exercise.play("""
     > STOP 3 O\u{2019}Neil Rd
     OK stop 1 route elm address 3 O\u{2019}Neil Rd
     > STOP 3 O'Neil Rd
@@ -68,50 +63,37 @@ test "curly apostrophes match a plain one, and replies keep the one that was loa
     > LETTER 3 ONeil Rd
     ERR unknown-address that address isn't a stop on any route
     """)
-  session.tell(["FLAW 1 unreadable", "LETTER 3 O'Neil Rd", "START"])
-  expect session.ask("KEY 1 3 O\u{2018}Neil Rd") == "OK feeder 1"
+  exercise.tell(["FLAW 1 unreadable", "LETTER 3 O'Neil Rd", "START"])
+  expect exercise.ask("KEY 1 3 O\u{2018}Neil Rd") == "OK feeder 1"
 }
 
 test "the longest address is found with curly apostrophes, though they take more bytes" {
-  var session = session_with_stops(0)
+  var exercise = elm_street(0)
   (plain, curly) = ("o'".repeat(50), "o\u{2019}".repeat(50))
-  expect session.ask("STOP {curly}").starts_with("ERR usage ")
-  session.tell(["STOP {plain}", "LETTER {curly}", "LETTER {curly}", "FLAW 1 unreadable", "START"])
-  expect session.ask("KEY 1 {curly}") == "OK feeder 1"
+  expect exercise.ask("STOP {curly}").starts_with("ERR usage ")
+  exercise.tell(["STOP {plain}", "LETTER {curly}", "LETTER {curly}", "FLAW 1 unreadable", "START"])
+  expect exercise.ask("KEY 1 {curly}") == "OK feeder 1"
 }
 
 test "other look-alikes stay distinct" {
-  var session = session_with_stops(0)
-  session.tell(["STOP O'Neil", "STOP ONeil"])
+  var exercise = elm_street(0)
+  exercise.tell(["STOP O'Neil", "STOP ONeil"])
   mark = each("`", "\u{b4}", "\u{2bc}", "\u{201b}", "\u{2032}", "\u{200c}", "\u{200d}")
-  expect session.ask("STOP O{mark}Neil") == "OK stop 3 route elm address O{mark}Neil"
+  expect exercise.ask("STOP O{mark}Neil") == "OK stop 3 route elm address O{mark}Neil"
 }
 
 test "a malformed command is answered with its usage" {
-  var session = Session.new()
-  expect session.ask(each("ROUTE", "ROUTE a b"))
+  var exercise = Exercise.new()
+  expect exercise.ask(each("ROUTE", "ROUTE a b"))
     == "ERR usage ROUTE name (one word, up to 32 bytes)"
   address = each<Text>("", "x".repeat(101), "1 Elm\u{1b}[2J")
-  expect session.ask("STOP {address}") == "ERR usage STOP address (up to 100 bytes)"
-}
-
-// Sends commands that have to be accepted.
-fn Session.tell(edit self, lines: [Str]) {
-  for line in lines { _ = @respond(line) }
-}
-
-// One route, whose stops are 1 Elm St, 2 Elm St and so on.
-fn session_with_stops(count: Size) -> Session {
-  var session = Session.new()
-  session.tell(["ROUTE elm"])
-  for number in 1..=count { session.tell(["STOP {number} Elm St"]) }
-  session
+  expect exercise.ask("STOP {address}") == "ERR usage STOP address (up to 100 bytes)"
 }
 
 test "a plan gives each stop a bin for each pass" {
-  var session = session_with_stops(3)
-  expect session.ask("SETUP 2 5") == "OK bins 2 capacity 5"
-  expect session.ask("PLAN") == """
+  var exercise = elm_street(3)
+  expect exercise.ask("SETUP 2 5") == "OK bins 2 capacity 5"
+  expect exercise.ask("PLAN") == """
     first-bin 1 second-bin 1 stop 1 route elm address 1 Elm St
     first-bin 2 second-bin 1 stop 2 route elm address 2 Elm St
     first-bin 1 second-bin 2 stop 3 route elm address 3 Elm St
@@ -120,28 +102,28 @@ test "a plan gives each stop a bin for each pass" {
 }
 
 test "the stops of all the routes count against the bins, and more bins mend that" {
-  var session = session_with_stops(16)
-  expect session.ask("PLAN").ends_with("OK stops 16 of 16")
-  session.tell(["ROUTE oak", "STOP 1 Oak St"])
-  expect session.ask("PLAN")
+  var exercise = elm_street(16)
+  expect exercise.ask("PLAN").ends_with("OK stops 16 of 16")
+  exercise.tell(["ROUTE oak", "STOP 1 Oak St"])
+  expect exercise.ask("PLAN")
     == "ERR too-many-stops 4 bins can tell 16 stops apart, and there are 17"
-  session.tell(["SETUP 5 10"])
-  expect session.ask("PLAN").ends_with("OK stops 17 of 25")
+  exercise.tell(["SETUP 5 10"])
+  expect exercise.ask("PLAN").ends_with("OK stops 17 of 25")
 }
 
 test "a setup has to be in range" {
-  var session = Session.new()
+  var exercise = Exercise.new()
   numbers = each("1 5", "101 5", "4 0", "4 50001", "-4 5", "4", "4 99999999999999999999")
-  expect session.ask("SETUP {numbers}").starts_with("ERR usage SETUP")
+  expect exercise.ask("SETUP {numbers}").starts_with("ERR usage SETUP")
 }
 
 test "the longest name and address, and the largest setup, are accepted" {
-  var session = Session.new()
+  var exercise = Exercise.new()
   (name, address) = ("é".repeat(16), "é".repeat(50))
-  expect session.ask("ROUTE {name}x").starts_with("ERR usage ")
-  expect session.ask("ROUTE {name}") == "OK route {name}"
-  expect session.ask("STOP {address}") == "OK stop 1 route {name} address {address}"
-  expect session.ask("SETUP 100 50000") == "OK bins 100 capacity 50000"
+  expect exercise.ask("ROUTE {name}x").starts_with("ERR usage ")
+  expect exercise.ask("ROUTE {name}") == "OK route {name}"
+  expect exercise.ask("STOP {address}") == "OK stop 1 route {name} address {address}"
+  expect exercise.ask("SETUP 100 50000") == "OK bins 100 capacity 50000"
 }
 
 test "a line that isn't UTF-8 is told so, and is a refused ROUTE if that's its first word" (
@@ -156,50 +138,42 @@ test "a line that isn't UTF-8 is told so, and is a refused ROUTE if that's its f
     ("?", false),
   )
 
-  var session = session_with_stops(1)
-  reply = session.respond(concat([start, before, [0xfc], after])) catch refusal { refusal.reply() }
+  var exercise = elm_street(1)
+  reply = exercise.ask(concat([start, before, [0xfc], after]))
   expect reply.starts_with("ERR encoding ") and reply.contains("UTF-8")
-  expect session.ask("STOP A").starts_with(if is_route { "ERR no-route " } else { "OK stop 2 " })
+  expect exercise.ask("STOP A").starts_with(if is_route { "ERR no-route " } else { "OK stop 2 " })
 }
 
 test "a letter has to be for a stop" {
-  var empty = Session.new()
+  var empty = Exercise.new()
   expect empty.ask("MAIL 3 1") == "ERR no-stops add a STOP first"
-  var session = session_with_stops(3)
-  expect session.ask("LETTER 2 elm  st") == "OK letter 1 stop 2 route elm address 2 Elm St"
-  expect session.ask("LETTER 4 Elm St").starts_with("ERR unknown-address")
-  expect session.ask("MAIL 5 1") == "OK letters 6"
+  var exercise = elm_street(3)
+  expect exercise.ask("LETTER 2 elm  st") == "OK letter 1 stop 2 route elm address 2 Elm St"
+  expect exercise.ask("LETTER 4 Elm St").starts_with("ERR unknown-address")
+  expect exercise.ask("MAIL 5 1") == "OK letters 6"
 }
 
 test "MAIL makes its letters from all the stops, its seed and its share of flaws" {
-  var session = session_with_stops(3), wanted = Mail.new()
-  session.tell(["MAIL 30 7 50", "MAIL 200 8"])
+  var exercise = elm_street(3), wanted = Mail.new()
+  exercise.tell(["MAIL 30 7 50", "MAIL 200 8"])
   wanted.make_up(count: 30, stops: 3, seed: 7, flawed: 50)
   wanted.make_up(count: 200, stops: 3, seed: 8, flawed: 0)
-  expect session.mail == wanted
+  expect exercise.session.mail == wanted
 }
 
 test "mail that would go over the quota is refused whole" {
-  var session = session_with_stops(3)
+  var exercise = elm_street(3)
   refusal = "ERR quota an exercise can have at most 50000 letters"
-  expect session.ask("MAIL 49999 1") == "OK letters 49999"
-  expect session.ask("MAIL 2 1") == refusal
-  expect session.ask("LETTER 1 Elm St").starts_with("OK letter 50000 ")
-  expect session.ask("LETTER 1 Elm St") == refusal
-}
-
-// A line that begins with "> " is a command, and the lines up to the next one are its reply.
-fn Session.play(edit self, transcript: Str) {
-  for exchange in "\n{transcript}".split_text("\n> ").list()[1..] {
-    (command, reply) = exchange.cut('\n')
-    expect @ask(command) == (reply else "")
-  }
+  expect exercise.ask("MAIL 49999 1") == "OK letters 49999"
+  expect exercise.ask("MAIL 2 1") == refusal
+  expect exercise.ask("LETTER 1 Elm St").starts_with("OK letter 50000 ")
+  expect exercise.ask("LETTER 1 Elm St") == refusal
 }
 
 test "stops behind a refused ROUTE are refused, and those before it still take letters" {
-  var session = Session.new()
-  session.tell(["ROUTE oak", "STOP 1 Oak St"])
-  session.play("""
+  var exercise = Exercise.new()
+  exercise.tell(["ROUTE oak", "STOP 1 Oak St"])
+  exercise.play("""
     > ROUTE elm street
     ERR usage ROUTE name (one word, up to 32 bytes)
     > STOP 1 Elm St
@@ -214,9 +188,9 @@ test "stops behind a refused ROUTE are refused, and those before it still take l
 }
 
 test "the latest route can be carried on, and an earlier one can't" {
-  var session = Session.new()
-  session.tell(["ROUTE oak", "STOP A", "ROUTE elm", "STOP B"])
-  session.play("""
+  var exercise = Exercise.new()
+  exercise.tell(["ROUTE oak", "STOP A", "ROUTE elm", "STOP B"])
+  exercise.play("""
     > ROUTE oak
     ERR duplicate there's already a route with that name
     > STOP C
@@ -233,9 +207,9 @@ test "the latest route can be carried on, and an earlier one can't" {
 }
 
 test "a ROUTE that's over the quota takes no stops, and the last route can still be carried on" {
-  var session = Session.new()
-  for number in 1..=1_000 { session.tell(["ROUTE walk{number}"]) }
-  session.play("""
+  var exercise = Exercise.new()
+  for number in 1..=1_000 { exercise.tell(["ROUTE walk{number}"]) }
+  exercise.play("""
     > ROUTE more
     ERR quota an exercise can have at most 1000 routes
     > STOP A
@@ -247,17 +221,9 @@ test "a ROUTE that's over the quota takes no stops, and the last route can still
     """)
 }
 
-// Two bins of this capacity, four stops, and a letter for each of these house numbers.
-fn session_with_mail(capacity: Int, numbers: [Int]) -> Session {
-  var session = session_with_stops(4)
-  session.tell(["SETUP 2 {capacity}"])
-  for number in numbers { session.tell(["LETTER {number} Elm St"]) }
-  session
-}
-
 test "two passes, with a bin that fills in the first" {
-  var session = session_with_mail(2, [4, 2, 3, 4, 1])
-  session.play("""
+  var exercise = elm_street_mail(2, [4, 2, 3, 4, 1])
+  exercise.play("""
     > START
     full bin 2
     OK bin-full bin 2 feeder 2
@@ -303,9 +269,9 @@ test "two passes, with a bin that fills in the first" {
 }
 
 test "the feeder won't start on a plan that has too many stops" {
-  var session = session_with_mail(9, [1])
-  session.tell(["STOP 5 Elm St"])
-  session.play("""
+  var exercise = elm_street_mail(9, [1])
+  exercise.tell(["STOP 5 Elm St"])
+  exercise.play("""
     > START
     ERR too-many-stops 2 bins can tell 4 stops apart, and there are 5
     > SWEEP
@@ -318,35 +284,35 @@ test "the feeder won't start on a plan that has too many stops" {
 }
 
 test "nothing can be loaded once sorting has begun, until a reset" {
-  var session = session_with_mail(9, [1])
-  session.tell(["START"])
+  var exercise = elm_street_mail(9, [1])
+  exercise.tell(["START"])
   line = each("ROUTE oak", "STOP 5 Elm St", "SETUP 3 3", "LETTER 1 Elm St", "MAIL 1 1")
-  expect session.ask(line).starts_with("ERR started ")
-  expect session.ask("RESET") == "OK reset"
-  expect session.ask("START") == "ERR no-mail load some letters first"
+  expect exercise.ask(line).starts_with("ERR started ")
+  expect exercise.ask("RESET") == "OK reset"
+  expect exercise.ask("START") == "ERR no-mail load some letters first"
 }
 
 test "a sweep needs a bin with letters in it" {
-  var session = session_with_mail(9, [1])
-  session.tell(["START"])
-  expect session.ask("SWEEP 0") == "ERR usage SWEEP [bin]"
-  expect session.ask("SWEEP 2").starts_with("ERR empty-bin ")
-  expect session.ask("SWEEP 3").starts_with("ERR no-such-bin ")
+  var exercise = elm_street_mail(9, [1])
+  exercise.tell(["START"])
+  expect exercise.ask("SWEEP 0") == "ERR usage SWEEP [bin]"
+  expect exercise.ask("SWEEP 2").starts_with("ERR empty-bin ")
+  expect exercise.ask("SWEEP 3").starts_with("ERR no-such-bin ")
 }
 
 test "a FEED that names a wrong tray feeds none" {
-  var session = session_with_mail(9, [1, 2])
-  session.tell(["START", "SWEEP"])
-  expect session.ask("FEED 1 3") == "ERR no-such-tray tray 3 isn't on the rack"
-  expect session.ask("FEED 1 2 1") == "ERR duplicate tray 1 can only be fed once"
-  expect session.ask(each("FEED", "FEED 1 two")) == "ERR usage FEED tray [tray ...]"
-  expect session.ask("FEED 1 2") == "OK feeder 2"
+  var exercise = elm_street_mail(9, [1, 2])
+  exercise.tell(["START", "SWEEP"])
+  expect exercise.ask("FEED 1 3") == "ERR no-such-tray tray 3 isn't on the rack"
+  expect exercise.ask("FEED 1 2 1") == "ERR duplicate tray 1 can only be fed once"
+  expect exercise.ask(each("FEED", "FEED 1 two")) == "ERR usage FEED tray [tray ...]"
+  expect exercise.ask("FEED 1 2") == "OK feeder 2"
 }
 
 test "an unreadable letter is diverted, and so are both letters of a double" {
-  var session = session_with_mail(9, [1, 2, 3, 4, 1])
-  session.tell(["FLAW 1 unreadable", "FLAW 2 double1", "FLAW 3 jam1", "FLAW 5 double2"])
-  session.play("""
+  var exercise = elm_street_mail(9, [1, 2, 3, 4, 1])
+  exercise.tell(["FLAW 1 unreadable", "FLAW 2 double1", "FLAW 3 jam1", "FLAW 5 double2"])
+  exercise.play("""
     > START
     rejected letter 1 unreadable
     rejected letter 2 doubled
@@ -368,13 +334,13 @@ test "an unreadable letter is diverted, and so are both letters of a double" {
 }
 
 test "a letter can't be doubled if there's none behind it" {
-  var session = session_with_mail(9, [1])
-  expect session.ask("FLAW 1 double1") == "OK letter 1 flaw double1"
-  expect session.ask("START") == "OK feeder-empty"
+  var exercise = elm_street_mail(9, [1])
+  expect exercise.ask("FLAW 1 double1") == "OK letter 1 flaw double1"
+  expect exercise.ask("START") == "OK feeder-empty"
 }
 
 test "a tray's last letter doubles with the next tray's first, if that's on the feeder" {
-  var together = session_with_mail(9, [1, 2])
+  var together = elm_street_mail(9, [1, 2])
   together.tell(["FLAW 1 double2", "START", "SWEEP", "FEED 1"])
   var apart = copy together
   expect apart.ask("START") == "OK feeder-empty"
@@ -391,9 +357,9 @@ test "a tray's last letter doubles with the next tray's first, if that's on the 
 }
 
 test "a jam holds up the feeder and the end of the pass until it's cleared" {
-  var session = session_with_mail(9, [1, 2, 3])
-  session.tell(["FLAW 2 jam1", "FLAW 3 jam2"])
-  session.play("""
+  var exercise = elm_street_mail(9, [1, 2, 3])
+  exercise.tell(["FLAW 2 jam1", "FLAW 3 jam2"])
+  exercise.play("""
     > START
     OK jam letter 2 feeder 1
     > START
@@ -404,8 +370,8 @@ test "a jam holds up the feeder and the end of the pass until it's cleared" {
     > CLEAR
     ERR no-jam there's nothing to clear
     """)
-  session.tell(["START", "SWEEP", "FEED 1"])
-  session.play("""
+  exercise.tell(["START", "SWEEP", "FEED 1"])
+  exercise.play("""
     > START
     OK jam letter 3 feeder 0
     > SWEEP
@@ -419,9 +385,9 @@ test "a jam holds up the feeder and the end of the pass until it's cleared" {
 }
 
 test "clearing a jam can end the first pass" {
-  var session = session_with_mail(9, [1, 2])
-  session.tell(["FLAW 2 jam1", "START", "SWEEP"])
-  session.play("""
+  var exercise = elm_street_mail(9, [1, 2])
+  exercise.tell(["FLAW 2 jam1", "START", "SWEEP"])
+  exercise.play("""
     > CLEAR
     rejected letter 2 jammed
     second-pass trays 1
@@ -432,23 +398,23 @@ test "clearing a jam can end the first pass" {
 }
 
 test "a flaw needs a letter and a kind" {
-  var session = session_with_mail(9, [1])
-  expect session.ask(each("FLAW 0 jam1", "FLAW 2 jam1")).starts_with("ERR no-such-letter ")
-  expect session.ask(each("FLAW 1 wet", "MAIL 1 1 101")).starts_with("ERR usage ")
+  var exercise = elm_street_mail(9, [1])
+  expect exercise.ask(each("FLAW 0 jam1", "FLAW 2 jam1")).starts_with("ERR no-such-letter ")
+  expect exercise.ask(each("FLAW 1 wet", "MAIL 1 1 101")).starts_with("ERR usage ")
 }
 
 test "a misplaced tray is reported as it's fed, and spoils the order" {
-  var session = session_with_mail(9, [1, 2, 3])
-  session.tell(["START", "SWEEP"])
-  session.play("""
+  var exercise = elm_street_mail(9, [1, 2, 3])
+  exercise.tell(["START", "SWEEP"])
+  exercise.play("""
     > FEED 2
     misplaced tray 2 ahead-of 1
     OK feeder 1
     > FEED 1
     OK feeder 3
     """)
-  session.tell(["START", "SWEEP"])
-  session.play("""
+  exercise.tell(["START", "SWEEP"])
+  exercise.play("""
     > RESULT
     place 1 letter 2 stop 2 route elm address 2 Elm St
     place 2 letter 1 stop 1 route elm address 1 Elm St
@@ -458,11 +424,11 @@ test "a misplaced tray is reported as it's fed, and spoils the order" {
 }
 
 test "the batch is run again, as often as it takes, and goes back into its gaps" {
-  var session = session_with_mail(9, [1, 2, 3, 4])
-  session.tell(["FLAW 4 unreadable", "START"])
-  expect session.ask(each("BATCH", "RERUN")).starts_with("ERR unfinished ")
-  session.tell(["SWEEP", "FEED 2 1", "START", "SWEEP"])
-  session.play("""
+  var exercise = elm_street_mail(9, [1, 2, 3, 4])
+  exercise.tell(["FLAW 4 unreadable", "START"])
+  expect exercise.ask(each("BATCH", "RERUN")).starts_with("ERR unfinished ")
+  exercise.tell(["SWEEP", "FEED 2 1", "START", "SWEEP"])
+  exercise.play("""
     > BATCH
     place 1 letter 2 stop 2 route elm address 2 Elm St
     place 2 letter 1 stop 1 route elm address 1 Elm St
@@ -470,11 +436,11 @@ test "the batch is run again, as often as it takes, and goes back into its gaps"
     > RERUN
     OK feeder 2
     """)
-  session.tell(["START", "SWEEP", "FEED 2 1", "START"])
-  expect session.ask("SWEEP").contains("finished letters 3 batch 2")
+  exercise.tell(["START", "SWEEP", "FEED 2 1", "START"])
+  expect exercise.ask("SWEEP").contains("finished letters 3 batch 2")
 
-  session.tell(["RERUN", "START", "SWEEP", "FEED 1 2", "START", "SWEEP"])
-  session.play("""
+  exercise.tell(["RERUN", "START", "SWEEP", "FEED 1 2", "START", "SWEEP"])
+  exercise.play("""
     > RESULT
     place 1 letter 1 stop 1 route elm address 1 Elm St
     place 2 letter 2 stop 2 route elm address 2 Elm St
@@ -486,19 +452,19 @@ test "the batch is run again, as often as it takes, and goes back into its gaps"
 }
 
 test "a misplaced tray that did no harm needs no rerun" {
-  var session = session_with_mail(9, [1, 4])
-  session.tell(["START", "SWEEP", "FEED 2 1", "START", "SWEEP"])
-  expect session.ask("BATCH") == "OK letters 2 batch 0"
+  var exercise = elm_street_mail(9, [1, 4])
+  exercise.tell(["START", "SWEEP", "FEED 2 1", "START", "SWEEP"])
+  expect exercise.ask("BATCH") == "OK letters 2 batch 0"
 }
 
 test "every letter is accounted for, wherever it is" {
-  var session = session_with_mail(1, [1, 2, 3, 4, 1])
-  session.tell(["FLAW 3 unreadable", "FLAW 4 jam1"])
-  expect session.ask("STATUS") == "OK loading stops 4 letters 5"
-  expect session.ask("LETTERS").count("at feeder") == 5
+  var exercise = elm_street_mail(1, [1, 2, 3, 4, 1])
+  exercise.tell(["FLAW 3 unreadable", "FLAW 4 jam1"])
+  expect exercise.ask("STATUS") == "OK loading stops 4 letters 5"
+  expect exercise.ask("LETTERS").count("at feeder") == 5
 
-  session.tell(["START", "SWEEP 1"])
-  session.play("""
+  exercise.tell(["START", "SWEEP 1"])
+  exercise.play("""
     > STATUS
     bin 1 letters 0
     bin 2 letters 1 full
@@ -515,9 +481,9 @@ test "every letter is accounted for, wherever it is" {
 }
 
 test "the status recalls misplaced trays, and counts kept letters and rejects during a rerun" {
-  var session = session_with_mail(9, [1, 2, 3, 4])
-  session.tell(["FLAW 4 unreadable", "START", "SWEEP", "FEED 2 1", "START", "SWEEP"])
-  session.play("""
+  var exercise = elm_street_mail(9, [1, 2, 3, 4])
+  exercise.tell(["FLAW 4 unreadable", "START", "SWEEP", "FEED 2 1", "START", "SWEEP"])
+  exercise.play("""
     > STATUS
     bin 1 letters 0
     bin 2 letters 0
@@ -533,14 +499,14 @@ test "the status recalls misplaced trays, and counts kept letters and rejects du
 }
 
 test "REJECTS lists the rejects by letter number at any time, and not a letter that's still jammed" {
-  var session = session_with_mail(9, [1, 2, 3, 4])
-  session.tell(["FLAW 1 jam2", "FLAW 4 unreadable"])
-  expect session.ask("REJECTS") == "OK rejects 0"
-  session.tell(["START", "SWEEP", "FEED 2 1", "START"])
-  expect session.ask("REJECTS").ends_with("OK rejects 1")
+  var exercise = elm_street_mail(9, [1, 2, 3, 4])
+  exercise.tell(["FLAW 1 jam2", "FLAW 4 unreadable"])
+  expect exercise.ask("REJECTS") == "OK rejects 0"
+  exercise.tell(["START", "SWEEP", "FEED 2 1", "START"])
+  expect exercise.ask("REJECTS").ends_with("OK rejects 1")
 
-  session.tell(["CLEAR", "START", "SWEEP"])
-  session.play("""
+  exercise.tell(["CLEAR", "START", "SWEEP"])
+  exercise.play("""
     > REJECTS
     letter 1 jammed stop 1 route elm address 1 Elm St
     letter 4 unreadable stop 4 route elm address 4 Elm St
@@ -549,46 +515,20 @@ test "REJECTS lists the rejects by letter number at any time, and not a letter t
 }
 
 test "HELP lists the commands" {
-  var session = Session.new()
-  help = session.ask("help")
+  var exercise = Exercise.new()
+  help = exercise.ask("help")
   expect help.contains("\nusage FEED tray [tray ...]\n") and help.ends_with("\nOK")
   expect help.contains("\nusage UNFEED tray [tray ...]\n")
   usage = each("REJECTS", "REFEED letter [letter ...]", "KEY letter address", "FILE [letter ...]")
   expect help.contains("\nusage {usage}\n")
 }
 
-// Two bins of this capacity, the stops A, B and C, and letters for C, B, A and B.
-fn session_with_flaws(flaws: [Str], capacity: Int = 9) -> Session {
-  var session = Session.new()
-  session.tell(["SETUP 2 {capacity}", "ROUTE elm", "STOP A", "STOP B", "STOP C"])
-  session.tell(["LETTER C", "LETTER B", "LETTER A", "LETTER B"])
-  for flaw in flaws { session.tell(["FLAW {flaw}"]) }
-  session
-}
-
-fn Session.finish(edit self) { @tell(["START", "SWEEP", "FEED 1 2", "START", "SWEEP"]) }
-
-// The word after ERR.
-fn Session.refusal(edit self, line: Str) -> Text {
-  reply = @ask(line)
-  expect reply.starts_with("ERR ")
-  reply.words().list()[1]
-}
-
-// The letters that RESULT lists.
-fn Session.finished_ids(edit self) -> List<Int> {
-  @ask("RESULT")
-    .lines()
-    .filter(line => line.starts_with("place "))
-    .map(line => line.words().list()[3].to_int() else panic("no number"))
-}
-
 test "both letters of a double are refed, in the order named" {
-  var session = session_with_flaws([])
-  expect session.ask("REJECTS") == "OK rejects 0"
-  expect session.refusal(each("REFEED 1", "FILE", "FILE 1")) == "not-started"
-  session.tell(["FLAW 1 double1", "START"])
-  session.play("""
+  var exercise = abc_exercise()
+  expect exercise.ask("REJECTS") == "OK rejects 0"
+  expect exercise.refusal(each("REFEED 1", "FILE", "FILE 1")) == "not-started"
+  exercise.tell(["FLAW 1 double1", "START"])
+  exercise.play("""
     > REJECTS
     letter 1 doubled stop 3 route elm address C
     letter 2 doubled stop 2 route elm address B
@@ -596,20 +536,20 @@ test "both letters of a double are refed, in the order named" {
     > REFEED 2 1
     OK feeder 2
     """)
-  session.finish()
-  expect session.finished_ids() == [3, 4, 2, 1]
-  expect session.ask("RESULT").ends_with("\nOK letters 4 batch 0")
+  exercise.finish()
+  expect exercise.finished_ids() == [3, 4, 2, 1]
+  expect exercise.ask("RESULT").ends_with("\nOK letters 4 batch 0")
 }
 
 test "a jammed letter is refed once it's cleared, and a refused REFEED feeds none" {
-  var session = session_with_flaws(["1 jam1"])
-  expect session.ask("START") == "OK jam letter 1 feeder 3"
-  expect session.refusal("REFEED 1") == "not-reject"
-  session.tell(["CLEAR"])
-  expect session.refusal("REFEED 1 1") == "duplicate"
-  expect session.refusal("REFEED 1 9") == "not-reject"
-  expect session.refusal("FILE") == "unfinished"
-  session.play("""
+  var exercise = abc_exercise(flaws: ["1 jam1"])
+  expect exercise.ask("START") == "OK jam letter 1 feeder 3"
+  expect exercise.refusal("REFEED 1") == "not-reject"
+  exercise.tell(["CLEAR"])
+  expect exercise.refusal("REFEED 1 1") == "duplicate"
+  expect exercise.refusal("REFEED 1 9") == "not-reject"
+  expect exercise.refusal("FILE") == "unfinished"
+  exercise.play("""
     > REFEED 1
     OK feeder 4
     > START
@@ -620,17 +560,17 @@ test "a jammed letter is refed once it's cleared, and a refused REFEED feeds non
 }
 
 test "REFEED's letters are checked in the order named" {
-  var session = session_with_flaws(["1 unreadable"])
-  session.tell(["START"])
-  expect session.refusal(each("REFEED 1 9", "REFEED 1 1")) == "wrong-kind"
-  expect session.refusal(each("REFEED 9 1", "REFEED 0 0")) == "not-reject"
-  expect session.refusal(each("REFEED", "REFEED 1 two")) == "usage"
+  var exercise = abc_exercise(flaws: ["1 unreadable"])
+  exercise.tell(["START"])
+  expect exercise.refusal(each("REFEED 1 9", "REFEED 1 1")) == "wrong-kind"
+  expect exercise.refusal(each("REFEED 9 1", "REFEED 0 0")) == "not-reject"
+  expect exercise.refusal(each("REFEED", "REFEED 1 two")) == "usage"
 }
 
 test "a letter that was carried off keeps its own flaw, even if that's to double" {
-  var session = session_with_flaws(["1 double1", "2 double1"])
-  session.tell(["START", "REFEED 2 1"])
-  session.play("""
+  var exercise = abc_exercise(flaws: ["1 double1", "2 double1"])
+  exercise.tell(["START", "REFEED 2 1"])
+  exercise.play("""
     > START
     rejected letter 2 doubled
     rejected letter 1 doubled
@@ -643,33 +583,33 @@ test "a letter that was carried off keeps its own flaw, even if that's to double
 }
 
 test "a letter can be refed while a jam or a full bin has stopped the feeder" {
-  var jammed = session_with_flaws(["1 double1", "3 jam1"])
+  var jammed = abc_exercise(flaws: ["1 double1", "3 jam1"])
   expect jammed.ask("START").ends_with("OK jam letter 3 feeder 1")
   expect jammed.ask("REFEED 1") == "OK feeder 2"
 
-  var full = session_with_flaws(["1 jam1"], capacity: 1)
+  var full = abc_exercise(flaws: ["1 jam1"], capacity: 1)
   full.tell(["START", "CLEAR"])
   expect full.ask("START").ends_with("OK bin-full bin 2 feeder 1")
   expect full.ask("REFEED 1") == "OK feeder 2"
 }
 
 test "it's too late to refeed or key in the second pass, after it, and in a rerun" {
-  var session = session_with_flaws(["4 jam1"])
-  session.tell(["START", "CLEAR", "SWEEP"])
-  expect session.refusal(each("REFEED 4", "REFEED 9", "KEY 4 B")) == "too-late"
-  session.tell(["FEED 2 1", "START", "SWEEP"])
+  var exercise = abc_exercise(flaws: ["4 jam1"])
+  exercise.tell(["START", "CLEAR", "SWEEP"])
+  expect exercise.refusal(each("REFEED 4", "REFEED 9", "KEY 4 B")) == "too-late"
+  exercise.tell(["FEED 2 1", "START", "SWEEP"])
   line = each("REFEED 4", "KEY 4 B")
-  expect session.refusal(line) == "too-late"
-  session.tell(["RERUN"])
-  expect session.refusal(line) == "too-late"
+  expect exercise.refusal(line) == "too-late"
+  exercise.tell(["RERUN"])
+  expect exercise.refusal(line) == "too-late"
 }
 
 test "an unreadable letter that a double carried off is refed, rejected again and then keyed" {
-  var session = session_with_flaws(["2 double1", "3 unreadable"])
-  expect session.ask("START")
+  var exercise = abc_exercise(flaws: ["2 double1", "3 unreadable"])
+  expect exercise.ask("START")
     == "rejected letter 2 doubled\nrejected letter 3 doubled\nOK feeder-empty"
-  expect session.refusal("KEY 3 A") == "wrong-kind"
-  session.play("""
+  expect exercise.refusal("KEY 3 A") == "wrong-kind"
+  exercise.play("""
     > REFEED 3 2
     OK feeder 2
     > START
@@ -679,29 +619,29 @@ test "an unreadable letter that a double carried off is refed, rejected again an
     letter 3 unreadable stop 1 route elm address A
     OK rejects 1
     """)
-  expect session.refusal("REFEED 3") == "wrong-kind"
-  expect session.refusal("KEY 3 B") == "wrong-address"
-  expect session.ask("KEY 3 a") == "OK feeder 1"
-  session.finish()
-  expect session.finished_ids() == [3, 4, 2, 1]
+  expect exercise.refusal("REFEED 3") == "wrong-kind"
+  expect exercise.refusal("KEY 3 B") == "wrong-address"
+  expect exercise.ask("KEY 3 a") == "OK feeder 1"
+  exercise.finish()
+  expect exercise.finished_ids() == [3, 4, 2, 1]
 }
 
 test "KEY's address is checked last, and is matched as LETTER's is" {
-  var session = session_with_mail(9, [1, 2])
-  session.tell(["FLAW 1 unreadable"])
+  var exercise = elm_street_mail(9, [1, 2])
+  exercise.tell(["FLAW 1 unreadable"])
   wrong = each<Text>("2 Elm St", "9 Elm St", "x".repeat(101), "1 Elm St\u{1b}")
-  expect session.refusal("KEY 1 {wrong}") == "not-started"
-  session.tell(["START"])
-  expect session.refusal("KEY 2 {wrong}") == "not-reject"
-  expect session.refusal("KEY 1 {wrong}") == "wrong-address"
-  expect session.refusal(each("KEY", "KEY 1", "KEY one 1 Elm St")) == "usage"
-  expect session.ask("key 1 1{each_space()}ELM  st ") == "OK feeder 1"
+  expect exercise.refusal("KEY 1 {wrong}") == "not-started"
+  exercise.tell(["START"])
+  expect exercise.refusal("KEY 2 {wrong}") == "not-reject"
+  expect exercise.refusal("KEY 1 {wrong}") == "wrong-address"
+  expect exercise.refusal(each("KEY", "KEY 1", "KEY one 1 Elm St")) == "usage"
+  expect exercise.ask("key 1 1{each_space()}ELM  st ") == "OK feeder 1"
 }
 
 test "a keyed letter stays readable if a double then carries it off" {
-  var session = session_with_flaws(["1 unreadable", "3 jam1", "4 double1"])
-  session.tell(["START", "KEY 1 C", "CLEAR"])
-  session.play("""
+  var exercise = abc_exercise(flaws: ["1 unreadable", "3 jam1", "4 double1"])
+  exercise.tell(["START", "KEY 1 C", "CLEAR"])
+  exercise.play("""
     > START
     rejected letter 4 doubled
     rejected letter 1 doubled
@@ -714,16 +654,16 @@ test "a keyed letter stays readable if a double then carries it off" {
 }
 
 test "rejects from the second pass are filed, and given their places once all are in" {
-  var session = session_with_flaws(["3 double2"])
-  session.tell(["START", "SWEEP", "FEED 1 2"])
-  expect session.ask("START")
+  var exercise = abc_exercise(flaws: ["3 double2"])
+  exercise.tell(["START", "SWEEP", "FEED 1 2"])
+  expect exercise.ask("START")
     == "rejected letter 3 doubled\nrejected letter 2 doubled\nOK feeder-empty"
-  expect session.refusal("REFEED 2") == "too-late"
-  session.tell(["SWEEP"])
-  expect session.refusal("FILE 2 2 9") == "duplicate"
-  expect session.refusal(each("FILE 2 9 2", "FILE 1 1")) == "not-reject"
-  expect session.refusal("FILE 2 three") == "usage"
-  session.play("""
+  expect exercise.refusal("REFEED 2") == "too-late"
+  exercise.tell(["SWEEP"])
+  expect exercise.refusal("FILE 2 2 9") == "duplicate"
+  expect exercise.refusal(each("FILE 2 9 2", "FILE 1 1")) == "not-reject"
+  expect exercise.refusal("FILE 2 three") == "usage"
+  exercise.play("""
     > FILE 2 3
     filed letter 2 place 3
     filed letter 3 place 1
@@ -735,31 +675,31 @@ test "rejects from the second pass are filed, and given their places once all ar
     letter 4 at shelf stop 2 route elm address B
     OK letters 4
     """)
-  expect session.finished_ids() == [3, 4, 2, 1]
-  expect session.refusal("FILE") == "no-rejects"
-  expect session.refusal("FILE 2") == "not-reject"
+  expect exercise.finished_ids() == [3, 4, 2, 1]
+  expect exercise.refusal("FILE") == "no-rejects"
+  expect exercise.refusal("FILE 2") == "not-reject"
 }
 
 test "nothing is filed until a rerun has put the mail in order" {
-  var session = session_with_flaws(["4 unreadable"])
-  session.tell(["START", "SWEEP", "FEED 2 1", "START"])
-  expect session.ask("SWEEP").contains("\nfinished letters 3 batch 2\n")
-  expect session.refusal(each("FILE 4", "FILE 9", "FILE")) == "out-of-order"
-  session.tell(["RERUN"])
-  expect session.refusal("KEY 4 B") == "too-late"
-  expect session.refusal("FILE 4") == "unfinished"
-  session.finish()
-  expect session.ask("FILE") == "filed letter 4 place 3\nOK letters 4 rejects 0"
-  expect session.finished_ids() == [3, 2, 4, 1]
-  expect session.ask("STATUS")
+  var exercise = abc_exercise(flaws: ["4 unreadable"])
+  exercise.tell(["START", "SWEEP", "FEED 2 1", "START"])
+  expect exercise.ask("SWEEP").contains("\nfinished letters 3 batch 2\n")
+  expect exercise.refusal(each("FILE 4", "FILE 9", "FILE")) == "out-of-order"
+  exercise.tell(["RERUN"])
+  expect exercise.refusal("KEY 4 B") == "too-late"
+  expect exercise.refusal("FILE 4") == "unfinished"
+  exercise.finish()
+  expect exercise.ask("FILE") == "filed letter 4 place 3\nOK letters 4 rejects 0"
+  expect exercise.finished_ids() == [3, 2, 4, 1]
+  expect exercise.ask("STATUS")
     .ends_with("\nOK finished reruns 1 feeder 0 jam 0 bins 0 trays 0 shelves 4 rejects 0")
 }
 
 test "mail that was all rejected is filed, a little at a time" {
-  var session = session_with_flaws(["1 double1", "3 double1"])
-  expect session.ask("START").contains("\nfinished letters 0 batch 0\n")
-  expect session.refusal("REFEED 1") == "too-late"
-  session.play("""
+  var exercise = abc_exercise(flaws: ["1 double1", "3 double1"])
+  expect exercise.ask("START").contains("\nfinished letters 0 batch 0\n")
+  expect exercise.refusal("REFEED 1") == "too-late"
+  exercise.play("""
     > FILE 4
     filed letter 4 place 1
     OK letters 1 rejects 3
@@ -771,20 +711,20 @@ test "mail that was all rejected is filed, a little at a time" {
     > BATCH
     OK letters 4 batch 0
     """)
-  expect session.refusal("RERUN") == "in-order"
+  expect exercise.refusal("RERUN") == "in-order"
 }
 
 test "a misplaced tray that did no harm doesn't hold up filing, and is still recalled" {
-  var session = session_with_mail(9, [1, 4, 2])
-  session.tell(["FLAW 3 unreadable", "START", "SWEEP", "FEED 2 1", "START", "SWEEP"])
-  expect session.ask("FILE 3") == "filed letter 3 place 2\nOK letters 3 rejects 0"
-  expect session.ask("STATUS").contains("\nmisplaced tray 2 ahead-of 1\n")
+  var exercise = elm_street_mail(9, [1, 4, 2])
+  exercise.tell(["FLAW 3 unreadable", "START", "SWEEP", "FEED 2 1", "START", "SWEEP"])
+  expect exercise.ask("FILE 3") == "filed letter 3 place 2\nOK letters 3 rejects 0"
+  expect exercise.ask("STATUS").contains("\nmisplaced tray 2 ahead-of 1\n")
 }
 
 test "a misplaced tray is taken back, and fed again in its turn" {
-  var session = session_with_flaws([])
-  session.tell(["START", "SWEEP"])
-  session.play("""
+  var exercise = abc_exercise()
+  exercise.tell(["START", "SWEEP"])
+  exercise.play("""
     > FEED 2
     misplaced tray 2 ahead-of 1
     OK feeder 2
@@ -792,25 +732,25 @@ test "a misplaced tray is taken back, and fed again in its turn" {
     tray 2 bin 2 letters 2
     OK feeder 0
     """)
-  expect not session.ask("STATUS").contains("misplaced")
-  expect session.ask("LETTERS").contains("\nletter 2 at tray-2 stop 2 route elm address B\n")
-  expect session.ask("FEED 1 2") == "OK feeder 4"
-  session.tell(["START", "SWEEP"])
-  expect session.finished_ids() == [3, 2, 4, 1]
+  expect not exercise.ask("STATUS").contains("misplaced")
+  expect exercise.ask("LETTERS").contains("\nletter 2 at tray-2 stop 2 route elm address B\n")
+  expect exercise.ask("FEED 1 2") == "OK feeder 4"
+  exercise.tell(["START", "SWEEP"])
+  expect exercise.finished_ids() == [3, 2, 4, 1]
 }
 
 test "UNFEED checks the stage and then each tray, and the trays go back to their old places" {
-  var session = session_with_flaws([])
-  expect session.refusal(each("UNFEED", "UNFEED 1 two")) == "usage"
-  expect session.refusal("UNFEED 1") == "not-started"
-  session.tell(["START"])
-  expect session.refusal("UNFEED 1") == "first-pass"
-  session.tell(["SWEEP"])
-  expect session.refusal("UNFEED 1") == "not-fed"
-  session.tell(["FEED 1 2"])
-  expect session.refusal(each("UNFEED 2 2", "UNFEED 2 2 9")) == "duplicate"
-  expect session.refusal(each("UNFEED 2 9", "UNFEED 2 9 2", "UNFEED 0 0")) == "not-fed"
-  session.play("""
+  var exercise = abc_exercise()
+  expect exercise.refusal(each("UNFEED", "UNFEED 1 two")) == "usage"
+  expect exercise.refusal("UNFEED 1") == "not-started"
+  exercise.tell(["START"])
+  expect exercise.refusal("UNFEED 1") == "first-pass"
+  exercise.tell(["SWEEP"])
+  expect exercise.refusal("UNFEED 1") == "not-fed"
+  exercise.tell(["FEED 1 2"])
+  expect exercise.refusal(each("UNFEED 2 2", "UNFEED 2 2 9")) == "duplicate"
+  expect exercise.refusal(each("UNFEED 2 9", "UNFEED 2 9 2", "UNFEED 0 0")) == "not-fed"
+  exercise.play("""
     > UNFEED 2 1
     tray 2 bin 2 letters 2
     tray 1 bin 1 letters 2
@@ -825,92 +765,85 @@ test "UNFEED checks the stage and then each tray, and the trays go back to their
 }
 
 test "during a jam, the tray behind the one that jammed can be taken back" {
-  var session = session_with_flaws(["1 jam2"])
-  session.tell(["START", "SWEEP", "FEED 1 2"])
-  expect session.ask("START") == "OK jam letter 1 feeder 3"
-  expect session.refusal("UNFEED 2 1") == "tray-begun"
-  expect session.ask("UNFEED 2") == "tray 2 bin 2 letters 2\nOK feeder 1"
-  session.tell(["CLEAR", "FEED 2", "START", "SWEEP"])
-  expect session.finished_ids() == [3, 2, 4]
+  var exercise = abc_exercise(flaws: ["1 jam2"])
+  exercise.tell(["START", "SWEEP", "FEED 1 2"])
+  expect exercise.ask("START") == "OK jam letter 1 feeder 3"
+  expect exercise.refusal("UNFEED 2 1") == "tray-begun"
+  expect exercise.ask("UNFEED 2") == "tray 2 bin 2 letters 2\nOK feeder 1"
+  exercise.tell(["CLEAR", "FEED 2", "START", "SWEEP"])
+  expect exercise.finished_ids() == [3, 2, 4]
 }
 
 test "a tray that has been run can't be taken back, and keeps its report" {
-  var session = session_with_flaws([])
-  session.tell(["START", "SWEEP", "FEED 2", "START"])
-  expect session.refusal("UNFEED 2") == "tray-begun"
-  expect session.ask("STATUS").contains("\nmisplaced tray 2 ahead-of 1\n")
-  session.tell(["FEED 1", "START", "SWEEP"])
-  expect session.refusal("UNFEED 1") == "finished"
+  var exercise = abc_exercise()
+  exercise.tell(["START", "SWEEP", "FEED 2", "START"])
+  expect exercise.refusal("UNFEED 2") == "tray-begun"
+  expect exercise.ask("STATUS").contains("\nmisplaced tray 2 ahead-of 1\n")
+  exercise.tell(["FEED 1", "START", "SWEEP"])
+  expect exercise.refusal("UNFEED 1") == "finished"
 }
 
 test "a rerun's trays can be taken back, and the run before it is forgotten" {
-  var session = session_with_flaws([])
-  session.tell(["START", "SWEEP", "FEED 2 1", "START"])
-  expect session.ask("SWEEP").contains("\nfinished letters 4 batch 2\n")
-  session.tell(["RERUN", "START", "SWEEP"])
-  expect session.refusal("UNFEED 2") == "not-fed"
-  session.tell(["FEED 2 1"])
-  expect session.ask("UNFEED 2") == "tray 2 bin 2 letters 1\nOK feeder 1"
-  expect session.ask("FEED 2") == "OK feeder 2"
-  session.tell(["START", "SWEEP"])
-  expect session.finished_ids() == [3, 4, 2, 1]
-  expect session.ask("RESULT").ends_with("\nOK letters 4 batch 0")
+  var exercise = abc_exercise()
+  exercise.tell(["START", "SWEEP", "FEED 2 1", "START"])
+  expect exercise.ask("SWEEP").contains("\nfinished letters 4 batch 2\n")
+  exercise.tell(["RERUN", "START", "SWEEP"])
+  expect exercise.refusal("UNFEED 2") == "not-fed"
+  exercise.tell(["FEED 2 1"])
+  expect exercise.ask("UNFEED 2") == "tray 2 bin 2 letters 1\nOK feeder 1"
+  expect exercise.ask("FEED 2") == "OK feeder 2"
+  exercise.tell(["START", "SWEEP"])
+  expect exercise.finished_ids() == [3, 4, 2, 1]
+  expect exercise.ask("RESULT").ends_with("\nOK letters 4 batch 0")
 }
 
 test "a tray has begun if a double carried its first letter off" {
-  var session = session_with_mail(2, [1, 1, 3, 4, 2])
-  session.tell(["FLAW 3 double2", "START", "SWEEP", "START", "SWEEP", "FEED 1 2 3"])
-  expect session.ask("START").ends_with("letter 4 doubled\nfull bin 1\nOK bin-full bin 1 feeder 1")
-  expect session.refusal("UNFEED 3") == "tray-begun"
+  var exercise = elm_street_mail(2, [1, 1, 3, 4, 2])
+  exercise.tell(["FLAW 3 double2", "START", "SWEEP", "START", "SWEEP", "FEED 1 2 3"])
+  expect exercise.ask("START").ends_with("letter 4 doubled\nfull bin 1\nOK bin-full bin 1 feeder 1")
+  expect exercise.refusal("UNFEED 3") == "tray-begun"
 }
 
 test "a tray hasn't begun if its first letter is waiting for a full bin" {
-  var session = session_with_mail(1, [1, 2])
-  session.tell(["START", "SWEEP", "FEED 1 2"])
-  expect session.ask("START").ends_with("OK bin-full bin 1 feeder 1")
-  expect session.refusal("UNFEED 1") == "tray-begun"
-  expect session.ask("UNFEED 2") == "tray 2 bin 2 letters 1\nOK feeder 0"
+  var exercise = elm_street_mail(1, [1, 2])
+  exercise.tell(["START", "SWEEP", "FEED 1 2"])
+  expect exercise.ask("START").ends_with("OK bin-full bin 1 feeder 1")
+  expect exercise.refusal("UNFEED 1") == "tray-begun"
+  expect exercise.ask("UNFEED 2") == "tray 2 bin 2 letters 1\nOK feeder 0"
 }
 
 test "a tray that's left ahead of one that was taken back is reported at once" {
-  var session = session_with_flaws([])
-  session.tell(["START", "SWEEP", "FEED 1 2"])
-  session.play("""
+  var exercise = abc_exercise()
+  exercise.tell(["START", "SWEEP", "FEED 1 2"])
+  exercise.play("""
     > UNFEED 1
     tray 1 bin 1 letters 2
     misplaced tray 2 ahead-of 1
     OK feeder 2
     """)
 
-  var heedless = copy session
+  var heedless = copy exercise
   expect heedless.ask("FEED 1") == "OK feeder 4"
   heedless.tell(["START", "SWEEP"])
   expect heedless.finished_ids() == [2, 4, 3, 1]
   expect heedless.ask("STATUS").contains("\nmisplaced tray 2 ahead-of 1\n")
 
-  session.tell(["UNFEED 2", "FEED 1 2", "START", "SWEEP"])
-  expect session.finished_ids() == [3, 2, 4, 1]
-  expect not session.ask("STATUS").contains("misplaced")
-}
-
-// Trays 1, 2 and 3 wait from bins 1, 2 and 3, and tray 4 is also from bin 1.
-fn session_with_four_trays() -> Session {
-  var session = session_with_mail(1, [1, 2, 3, 4])
-  session.tell(["SETUP 3 1", "START", "SWEEP", "START", "SWEEP"])
-  session
+  exercise.tell(["UNFEED 2", "FEED 1 2", "START", "SWEEP"])
+  expect exercise.finished_ids() == [3, 2, 4, 1]
+  expect not exercise.ask("STATUS").contains("misplaced")
 }
 
 test "UNFEED blames no tray that it takes back, that's in sequence or that has a report" {
   (fed, taken) = each(("1 4 2 3", "1 2 3"), ("1 4", "1"), ("1 4 2 3", "3"), ("2 3 1 4", "1"))
-  var session = session_with_four_trays()
-  session.tell(["FEED {fed}"])
-  reports = session.ask("STATUS").count("misplaced")
-  expect not session.ask("UNFEED {taken}").contains("misplaced")
-  expect session.ask("STATUS").count("misplaced") == reports
+  var exercise = four_waiting_trays()
+  exercise.tell(["FEED {fed}"])
+  reports = exercise.ask("STATUS").count("misplaced")
+  expect not exercise.ask("UNFEED {taken}").contains("misplaced")
+  expect exercise.ask("STATUS").count("misplaced") == reports
 }
 
 test "UNFEED's report names the tray that's due once all those named are back" {
-  var session = session_with_four_trays()
-  session.tell(["FEED 4 1 2 3"])
-  expect session.ask("UNFEED 2 4 1").ends_with("\nmisplaced tray 3 ahead-of 1\nOK feeder 1")
+  var exercise = four_waiting_trays()
+  exercise.tell(["FEED 4 1 2 3"])
+  expect exercise.ask("UNFEED 2 4 1").ends_with("\nmisplaced tray 3 ahead-of 1\nOK feeder 1")
 }
