@@ -16,11 +16,12 @@ pub fn Exercise.tell(edit self, lines: [Str]) {
   for line in lines { _ = @session.respond(line) }
 }
 
-// The word after ERR.
+// Sends a command that has to be refused with an explanation, and returns the word after ERR.
 pub fn Exercise.refusal(edit self, line: Str) -> Text {
   reply = @ask(line)
-  expect reply.starts_with("ERR ")
-  reply.words().list()[1]
+  words = reply.words().list()
+  expect reply.starts_with("ERR ") and words.size > 2
+  words[1]
 }
 
 // A line that begins with "> " is a command, and the lines up to the next one are its reply.

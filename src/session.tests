@@ -31,7 +31,7 @@ test "no kind of space makes a name or an address, or joins two words into one" 
   var exercise = elm_street(1)
   space = each_space()
   for line in ["STOP {space}", "ROUTE {space}", "ROUTE oak{space}lane"] {
-    expect exercise.ask(line).starts_with("ERR usage ")
+    expect exercise.refusal(line) == "usage"
   }
 }
 
@@ -70,7 +70,7 @@ test "curly apostrophes match a plain one, and replies keep the one that was loa
 test "the longest address is found with curly apostrophes, though they take more bytes" {
   var exercise = elm_street(0)
   (plain, curly) = ("o'".repeat(50), "o\u{2019}".repeat(50))
-  expect exercise.ask("STOP {curly}").starts_with("ERR usage ")
+  expect exercise.refusal("STOP {curly}") == "usage"
   exercise.tell(["STOP {plain}", "LETTER {curly}", "LETTER {curly}", "FLAW 1 unreadable", "START"])
   expect exercise.ask("KEY 1 {curly}") == "OK feeder 1"
 }
@@ -114,13 +114,14 @@ test "the stops of all the routes count against the bins, and more bins mend tha
 test "a setup has to be in range" {
   var exercise = Exercise.new()
   numbers = each("1 5", "101 5", "4 0", "4 50001", "-4 5", "4", "4 99999999999999999999")
-  expect exercise.ask("SETUP {numbers}").starts_with("ERR usage SETUP")
+  expect exercise.ask("SETUP {numbers}")
+    == "ERR usage SETUP bins (2 to 100) letters-per-bin (1 to 50000)"
 }
 
 test "the longest name and address, and the largest setup, are accepted" {
   var exercise = Exercise.new()
   (name, address) = ("é".repeat(16), "é".repeat(50))
-  expect exercise.ask("ROUTE {name}x").starts_with("ERR usage ")
+  expect exercise.refusal("ROUTE {name}x") == "usage"
   expect exercise.ask("ROUTE {name}") == "OK route {name}"
   expect exercise.ask("STOP {address}") == "OK stop 1 route {name} address {address}"
   expect exercise.ask("SETUP 100 50000") == "OK bins 100 capacity 50000"
@@ -139,9 +140,13 @@ test "a line that isn't UTF-8 is told so, and is a refused ROUTE if that's its f
   )
 
   var exercise = elm_street(1)
-  reply = exercise.ask(concat([start, before, [0xfc], after]))
-  expect reply.starts_with("ERR encoding ") and reply.contains("UTF-8")
-  expect exercise.ask("STOP A").starts_with(if is_route { "ERR no-route " } else { "OK stop 2 " })
+  line = concat([start, before, [0xfc], after])
+  expect exercise.ask(line) == "ERR encoding a line has to be in UTF-8"
+  if is_route {
+    expect exercise.refusal("STOP A") == "no-route"
+  } else {
+    expect exercise.ask("STOP A") == "OK stop 2 route elm address A"
+  }
 }
 
 test "a letter has to be for a stop" {
@@ -149,7 +154,7 @@ test "a letter has to be for a stop" {
   expect empty.ask("MAIL 3 1") == "ERR no-stops add a STOP first"
   var exercise = elm_street(3)
   expect exercise.ask("LETTER 2 elm  st") == "OK letter 1 stop 2 route elm address 2 Elm St"
-  expect exercise.ask("LETTER 4 Elm St").starts_with("ERR unknown-address")
+  expect exercise.refusal("LETTER 4 Elm St") == "unknown-address"
   expect exercise.ask("MAIL 5 1") == "OK letters 6"
 }
 
@@ -287,7 +292,7 @@ test "nothing can be loaded once sorting has begun, until a reset" {
   var exercise = elm_street_mail(9, [1])
   exercise.tell(["START"])
   line = each("ROUTE oak", "STOP 5 Elm St", "SETUP 3 3", "LETTER 1 Elm St", "MAIL 1 1")
-  expect exercise.ask(line).starts_with("ERR started ")
+  expect exercise.refusal(line) == "started"
   expect exercise.ask("RESET") == "OK reset"
   expect exercise.ask("START") == "ERR no-mail load some letters first"
 }
@@ -296,8 +301,8 @@ test "a sweep needs a bin with letters in it" {
   var exercise = elm_street_mail(9, [1])
   exercise.tell(["START"])
   expect exercise.ask("SWEEP 0") == "ERR usage SWEEP [bin]"
-  expect exercise.ask("SWEEP 2").starts_with("ERR empty-bin ")
-  expect exercise.ask("SWEEP 3").starts_with("ERR no-such-bin ")
+  expect exercise.refusal("SWEEP 2") == "empty-bin"
+  expect exercise.refusal("SWEEP 3") == "no-such-bin"
 }
 
 test "a FEED that names a wrong tray feeds none" {
@@ -399,8 +404,8 @@ test "clearing a jam can end the first pass" {
 
 test "a flaw needs a letter and a kind" {
   var exercise = elm_street_mail(9, [1])
-  expect exercise.ask(each("FLAW 0 jam1", "FLAW 2 jam1")).starts_with("ERR no-such-letter ")
-  expect exercise.ask(each("FLAW 1 wet", "MAIL 1 1 101")).starts_with("ERR usage ")
+  expect exercise.refusal(each("FLAW 0 jam1", "FLAW 2 jam1")) == "no-such-letter"
+  expect exercise.refusal(each("FLAW 1 wet", "MAIL 1 1 101")) == "usage"
 }
 
 test "a misplaced tray is reported as it's fed, and spoils the order" {
@@ -426,7 +431,7 @@ test "a misplaced tray is reported as it's fed, and spoils the order" {
 test "the batch is run again, as often as it takes, and goes back into its gaps" {
   var exercise = elm_street_mail(9, [1, 2, 3, 4])
   exercise.tell(["FLAW 4 unreadable", "START"])
-  expect exercise.ask(each("BATCH", "RERUN")).starts_with("ERR unfinished ")
+  expect exercise.refusal(each("BATCH", "RERUN")) == "unfinished"
   exercise.tell(["SWEEP", "FEED 2 1", "START", "SWEEP"])
   exercise.play("""
     > BATCH
