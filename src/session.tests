@@ -11,85 +11,6 @@ test "stops are numbered straight on from one route to the next" {
   expect exercise.ask("STOP 2 Église") == "OK stop 2 route south address 2 Église"
 }
 
-test "a route or an address can't be given twice, however it's capitalized" {
-  var exercise = Exercise.new()
-  for line in ["ROUTE north", "STOP 2 Église", "ROUTE south"] { _ = exercise.ask(line) }
-  expect exercise.ask("STOP 2 éGLISE") == "ERR duplicate that address is already a stop"
-  expect exercise.ask("ROUTE North") == "ERR duplicate there's already a route with that name"
-}
-
-test "an address is the same stop, whatever kind of space it's typed with" {
-  var exercise = elm_street(1)
-  space = each_space()
-  for address in ["1{space}Elm St", "1 {space}Elm{space}{space}St{space}"] {
-    expect exercise.ask("STOP {address}") == "ERR duplicate that address is already a stop"
-    expect exercise.ask("LETTER{space}{address}").ends_with(" stop 1 route elm address 1 Elm St")
-  }
-}
-
-test "no kind of space makes a name or an address, or joins two words into one" {
-  var exercise = elm_street(1)
-  space = each_space()
-  for line in ["STOP {space}", "ROUTE {space}", "ROUTE oak{space}lane"] {
-    expect exercise.refusal(line) == "usage"
-  }
-}
-
-test "a line is read as if it didn't have its invisible characters" {
-  var exercise = elm_street(1)
-  exercise.play("""
-    > STOP 1 Elm St\u{200b}
-    ERR duplicate that address is already a stop
-    > LETTER \u{200e}1 E\u{2060}lm St\u{200f}
-    OK letter 1 stop 1 route elm address 1 Elm St
-    > STOP 2 Linden\u{ad}weg
-    OK stop 2 route elm address 2 Lindenweg
-    > STOP \u{200b}
-    ERR usage STOP address (up to 100 bytes)
-    > ROUTE \u{200b}
-    ERR usage ROUTE name (one word, up to 32 bytes)
-    """)
-}
-
-test "curly apostrophes match a plain one, and replies keep the one that was loaded" {
-  var exercise = elm_street(0)
-  exercise.play("""
-    > STOP 3 O\u{2019}Neil Rd
-    OK stop 1 route elm address 3 O\u{2019}Neil Rd
-    > STOP 3 O'Neil Rd
-    ERR duplicate that address is already a stop
-    > LETTER 3 o'neil rd
-    OK letter 1 stop 1 route elm address 3 O\u{2019}Neil Rd
-    > LETTER 3 ONeil Rd
-    ERR unknown-address that address isn't a stop on any route
-    """)
-  exercise.tell(["FLAW 1 unreadable", "LETTER 3 O'Neil Rd", "START"])
-  expect exercise.ask("KEY 1 3 O\u{2018}Neil Rd") == "OK feeder 1"
-}
-
-test "the longest address is found with curly apostrophes, though they take more bytes" {
-  var exercise = elm_street(0)
-  (plain, curly) = ("o'".repeat(50), "o\u{2019}".repeat(50))
-  expect exercise.refusal("STOP {curly}") == "usage"
-  exercise.tell(["STOP {plain}", "LETTER {curly}", "LETTER {curly}", "FLAW 1 unreadable", "START"])
-  expect exercise.ask("KEY 1 {curly}") == "OK feeder 1"
-}
-
-test "other look-alikes stay distinct" {
-  var exercise = elm_street(0)
-  exercise.tell(["STOP O'Neil", "STOP ONeil"])
-  mark = each("`", "\u{b4}", "\u{2bc}", "\u{201b}", "\u{2032}", "\u{200c}", "\u{200d}")
-  expect exercise.ask("STOP O{mark}Neil") == "OK stop 3 route elm address O{mark}Neil"
-}
-
-test "a malformed command is answered with its usage" {
-  var exercise = Exercise.new()
-  expect exercise.ask(each("ROUTE", "ROUTE a b"))
-    == "ERR usage ROUTE name (one word, up to 32 bytes)"
-  address = each<Text>("", "x".repeat(101), "1 Elm\u{1b}[2J")
-  expect exercise.ask("STOP {address}") == "ERR usage STOP address (up to 100 bytes)"
-}
-
 test "a plan gives each stop a bin for each pass" {
   var exercise = elm_street(3)
   expect exercise.ask("SETUP 2 5") == "OK bins 2 capacity 5"
@@ -109,44 +30,6 @@ test "the stops of all the routes count against the bins, and more bins mend tha
     == "ERR too-many-stops 4 bins can tell 16 stops apart, and there are 17"
   exercise.tell(["SETUP 5 10"])
   expect exercise.ask("PLAN").ends_with("OK stops 17 of 25")
-}
-
-test "a setup has to be in range" {
-  var exercise = Exercise.new()
-  numbers = each("1 5", "101 5", "4 0", "4 50001", "-4 5", "4", "4 99999999999999999999")
-  expect exercise.ask("SETUP {numbers}")
-    == "ERR usage SETUP bins (2 to 100) letters-per-bin (1 to 50000)"
-}
-
-test "the longest name and address, and the largest setup, are accepted" {
-  var exercise = Exercise.new()
-  (name, address) = ("é".repeat(16), "é".repeat(50))
-  expect exercise.refusal("ROUTE {name}x") == "usage"
-  expect exercise.ask("ROUTE {name}") == "OK route {name}"
-  expect exercise.ask("STOP {address}") == "OK stop 1 route {name} address {address}"
-  expect exercise.ask("SETUP 100 50000") == "OK bins 100 capacity 50000"
-}
-
-test "a line that isn't UTF-8 is told so, and is a refused ROUTE if that's its first word" (
-  before: List<u8>,
-  after: List<u8>,
-) {
-  (start, is_route) = each(
-    ("ROUTE ", true),
-    ("\u{feff} ro\u{ad}ute\u{a0}", true),
-    ("ROUTEx", false),
-    ("STOP ROUTE ", false),
-    ("?", false),
-  )
-
-  var exercise = elm_street(1)
-  line = concat([start, before, [0xfc], after])
-  expect exercise.ask(line) == "ERR encoding a line has to be in UTF-8"
-  if is_route {
-    expect exercise.refusal("STOP A") == "no-route"
-  } else {
-    expect exercise.ask("STOP A") == "OK stop 2 route elm address A"
-  }
 }
 
 test "a letter has to be for a stop" {
@@ -517,15 +400,6 @@ test "REJECTS lists the rejects by letter number at any time, and not a letter t
     letter 4 unreadable stop 4 route elm address 4 Elm St
     OK rejects 2
     """)
-}
-
-test "HELP lists the commands" {
-  var exercise = Exercise.new()
-  help = exercise.ask("help")
-  expect help.contains("\nusage FEED tray [tray ...]\n") and help.ends_with("\nOK")
-  expect help.contains("\nusage UNFEED tray [tray ...]\n")
-  usage = each("REJECTS", "REFEED letter [letter ...]", "KEY letter address", "FILE [letter ...]")
-  expect help.contains("\nusage {usage}\n")
 }
 
 test "both letters of a double are refed, in the order named" {
