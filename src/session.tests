@@ -1,4 +1,7 @@
+// Loading an exercise. What comes after is in operations.tests, unfeed.tests and recovery.tests.
 import ./exercise { Exercise, elm_street, elm_street_mail }
+
+// Routes and stops
 
 test "stops are numbered straight on from one route to the next" {
   var exercise = Exercise.new()
@@ -7,53 +10,6 @@ test "stops are numbered straight on from one route to the next" {
   expect exercise.ask("stop  1 Elm   St ") == "OK stop 1 route north address 1 Elm St"
   expect exercise.ask("ROUTE south") == "OK route south"
   expect exercise.ask("STOP 2 Église") == "OK stop 2 route south address 2 Église"
-}
-
-test "a plan gives each stop a bin for each pass" {
-  var exercise = elm_street(3)
-  expect exercise.ask("SETUP 2 5") == "OK bins 2 capacity 5"
-  expect exercise.ask("PLAN") == """
-    first-bin 1 second-bin 1 stop 1 route elm address 1 Elm St
-    first-bin 2 second-bin 1 stop 2 route elm address 2 Elm St
-    first-bin 1 second-bin 2 stop 3 route elm address 3 Elm St
-    OK stops 3 of 4
-    """
-}
-
-test "the stops of all the routes count against the bins, and more bins mend that" {
-  var exercise = elm_street(16)
-  expect exercise.ask("PLAN").ends_with("OK stops 16 of 16")
-  exercise.tell(["ROUTE oak", "STOP 1 Oak St"])
-  expect exercise.ask("PLAN")
-    == "ERR too-many-stops 4 bins can tell 16 stops apart, and there are 17"
-  exercise.tell(["SETUP 5 10"])
-  expect exercise.ask("PLAN").ends_with("OK stops 17 of 25")
-}
-
-test "a letter has to be for a stop" {
-  var empty = Exercise.new()
-  expect empty.ask("MAIL 3 1") == "ERR no-stops add a STOP first"
-  var exercise = elm_street(3)
-  expect exercise.ask("LETTER 2 elm  st") == "OK letter 1 stop 2 route elm address 2 Elm St"
-  expect exercise.refusal("LETTER 4 Elm St") == "unknown-address"
-  expect exercise.ask("MAIL 5 1") == "OK letters 6"
-}
-
-test "MAIL makes its letters from all the stops, its seed and its share of flaws" {
-  var exercise = elm_street(3), wanted = Mail.new()
-  exercise.tell(["MAIL 30 7 50", "MAIL 200 8"])
-  wanted.make_up(count: 30, stops: 3, seed: 7, flawed: 50)
-  wanted.make_up(count: 200, stops: 3, seed: 8, flawed: 0)
-  expect exercise.session.mail == wanted
-}
-
-test "mail that would go over the quota is refused whole" {
-  var exercise = elm_street(3)
-  refusal = "ERR quota an exercise can have at most 50000 letters"
-  expect exercise.ask("MAIL 49999 1") == "OK letters 49999"
-  expect exercise.ask("MAIL 2 1") == refusal
-  expect exercise.ask("LETTER 1 Elm St").starts_with("OK letter 50000 ")
-  expect exercise.ask("LETTER 1 Elm St") == refusal
 }
 
 test "stops behind a refused ROUTE are refused, and those before it still take letters" {
@@ -107,51 +63,61 @@ test "a ROUTE that's over the quota takes no stops, and the last route can still
     """)
 }
 
-test "two passes, with a bin that fills in the first" {
-  var exercise = elm_street_mail(2, [4, 2, 3, 4, 1])
-  exercise.play("""
-    > START
-    full bin 2
-    OK bin-full bin 2 feeder 2
-    > SWEEP 2
-    tray 1 bin 2 letters 2
-    OK swept 1
-    > START
-    full bin 1
-    OK feeder-empty
-    > SWEEP
-    tray 2 bin 1 letters 2
-    tray 3 bin 2 letters 1
-    second-pass trays 3
-    OK swept 2
-    > FEED 2 1 3
-    OK feeder 5
-    > START
-    full bin 1
-    full bin 2
-    OK bin-full bin 2 feeder 1
-    > SWEEP
-    shelf bin 1 letters 2
-    shelf bin 2 letters 2
-    OK swept 2
-    > START
-    OK feeder-empty
-    > RESULT
-    ERR unfinished both passes have to be run and swept first
-    > SWEEP 2
-    shelf bin 2 letters 3
-    finished letters 5 batch 0
-    OK swept 1
-    > RESULT
-    place 1 letter 5 stop 1 route elm address 1 Elm St
-    place 2 letter 2 stop 2 route elm address 2 Elm St
-    place 3 letter 3 stop 3 route elm address 3 Elm St
-    place 4 letter 1 stop 4 route elm address 4 Elm St
-    place 5 letter 4 stop 4 route elm address 4 Elm St
-    OK letters 5 batch 0
-    > START
-    ERR finished both passes are over
-    """)
+// Mail
+
+test "a letter has to be for a stop" {
+  var empty = Exercise.new()
+  expect empty.ask("MAIL 3 1") == "ERR no-stops add a STOP first"
+  var exercise = elm_street(3)
+  expect exercise.ask("LETTER 2 elm  st") == "OK letter 1 stop 2 route elm address 2 Elm St"
+  expect exercise.refusal("LETTER 4 Elm St") == "unknown-address"
+  expect exercise.ask("MAIL 5 1") == "OK letters 6"
+}
+
+test "MAIL makes its letters from all the stops, its seed and its share of flaws" {
+  var exercise = elm_street(3), wanted = Mail.new()
+  exercise.tell(["MAIL 30 7 50", "MAIL 200 8"])
+  wanted.make_up(count: 30, stops: 3, seed: 7, flawed: 50)
+  wanted.make_up(count: 200, stops: 3, seed: 8, flawed: 0)
+  expect exercise.session.mail == wanted
+}
+
+test "mail that would go over the quota is refused whole" {
+  var exercise = elm_street(3)
+  refusal = "ERR quota an exercise can have at most 50000 letters"
+  expect exercise.ask("MAIL 49999 1") == "OK letters 49999"
+  expect exercise.ask("MAIL 2 1") == refusal
+  expect exercise.ask("LETTER 1 Elm St").starts_with("OK letter 50000 ")
+  expect exercise.ask("LETTER 1 Elm St") == refusal
+}
+
+test "a flaw needs a letter and a kind" {
+  var exercise = elm_street_mail(9, [1])
+  expect exercise.refusal(each("FLAW 0 jam1", "FLAW 2 jam1")) == "no-such-letter"
+  expect exercise.refusal(each("FLAW 1 wet", "MAIL 1 1 101")) == "usage"
+}
+
+// The plan, and the end of loading
+
+test "a plan gives each stop a bin for each pass" {
+  var exercise = elm_street(3)
+  expect exercise.ask("SETUP 2 5") == "OK bins 2 capacity 5"
+  expect exercise.ask("PLAN") == """
+    first-bin 1 second-bin 1 stop 1 route elm address 1 Elm St
+    first-bin 2 second-bin 1 stop 2 route elm address 2 Elm St
+    first-bin 1 second-bin 2 stop 3 route elm address 3 Elm St
+    OK stops 3 of 4
+    """
+}
+
+test "the stops of all the routes count against the bins, and more bins mend that" {
+  var exercise = elm_street(16)
+  expect exercise.ask("PLAN").ends_with("OK stops 16 of 16")
+  exercise.tell(["ROUTE oak", "STOP 1 Oak St"])
+  expect exercise.ask("PLAN")
+    == "ERR too-many-stops 4 bins can tell 16 stops apart, and there are 17"
+  exercise.tell(["SETUP 5 10"])
+  expect exercise.ask("PLAN").ends_with("OK stops 17 of 25")
 }
 
 test "the feeder won't start on a plan that has too many stops" {
@@ -176,210 +142,4 @@ test "nothing can be loaded once sorting has begun, until a reset" {
   expect exercise.refusal(line) == "started"
   expect exercise.ask("RESET") == "OK reset"
   expect exercise.ask("START") == "ERR no-mail load some letters first"
-}
-
-test "a sweep needs a bin with letters in it" {
-  var exercise = elm_street_mail(9, [1])
-  exercise.tell(["START"])
-  expect exercise.ask("SWEEP 0") == "ERR usage SWEEP [bin]"
-  expect exercise.refusal("SWEEP 2") == "empty-bin"
-  expect exercise.refusal("SWEEP 3") == "no-such-bin"
-}
-
-test "a FEED that names a wrong tray feeds none" {
-  var exercise = elm_street_mail(9, [1, 2])
-  exercise.tell(["START", "SWEEP"])
-  expect exercise.ask("FEED 1 3") == "ERR no-such-tray tray 3 isn't on the rack"
-  expect exercise.ask("FEED 1 2 1") == "ERR duplicate tray 1 can only be fed once"
-  expect exercise.ask(each("FEED", "FEED 1 two")) == "ERR usage FEED tray [tray ...]"
-  expect exercise.ask("FEED 1 2") == "OK feeder 2"
-}
-
-test "an unreadable letter is diverted, and so are both letters of a double" {
-  var exercise = elm_street_mail(9, [1, 2, 3, 4, 1])
-  exercise.tell(["FLAW 1 unreadable", "FLAW 2 double1", "FLAW 3 jam1", "FLAW 5 double2"])
-  exercise.play("""
-    > START
-    rejected letter 1 unreadable
-    rejected letter 2 doubled
-    rejected letter 3 doubled
-    OK feeder-empty
-    > SWEEP
-    tray 1 bin 1 letters 1
-    tray 2 bin 2 letters 1
-    second-pass trays 2
-    OK swept 2
-    > FEED 1 2
-    OK feeder 2
-    > START
-    rejected letter 5 doubled
-    rejected letter 4 doubled
-    finished letters 0 batch 0
-    OK feeder-empty
-    """)
-}
-
-test "a letter can't be doubled if there's none behind it" {
-  var exercise = elm_street_mail(9, [1])
-  expect exercise.ask("FLAW 1 double1") == "OK letter 1 flaw double1"
-  expect exercise.ask("START") == "OK feeder-empty"
-}
-
-test "a tray's last letter doubles with the next tray's first, if that's on the feeder" {
-  var together = elm_street_mail(9, [1, 2])
-  together.tell(["FLAW 1 double2", "START", "SWEEP", "FEED 1"])
-  var apart = copy together
-  expect apart.ask("START") == "OK feeder-empty"
-
-  together.play("""
-    > FEED 2
-    OK feeder 2
-    > START
-    rejected letter 1 doubled
-    rejected letter 2 doubled
-    finished letters 0 batch 0
-    OK feeder-empty
-    """)
-}
-
-test "a jam holds up the feeder and the end of the pass until it's cleared" {
-  var exercise = elm_street_mail(9, [1, 2, 3])
-  exercise.tell(["FLAW 2 jam1", "FLAW 3 jam2"])
-  exercise.play("""
-    > START
-    OK jam letter 2 feeder 1
-    > START
-    OK jam letter 2 feeder 1
-    > CLEAR
-    rejected letter 2 jammed
-    OK cleared
-    > CLEAR
-    ERR no-jam there's nothing to clear
-    """)
-  exercise.tell(["START", "SWEEP", "FEED 1"])
-  exercise.play("""
-    > START
-    OK jam letter 3 feeder 0
-    > SWEEP
-    shelf bin 1 letters 1
-    OK swept 1
-    > CLEAR
-    rejected letter 3 jammed
-    finished letters 1 batch 0
-    OK cleared
-    """)
-}
-
-test "clearing a jam can end the first pass" {
-  var exercise = elm_street_mail(9, [1, 2])
-  exercise.tell(["FLAW 2 jam1", "START", "SWEEP"])
-  exercise.play("""
-    > CLEAR
-    rejected letter 2 jammed
-    second-pass trays 1
-    OK cleared
-    > FEED 1
-    OK feeder 1
-    """)
-}
-
-test "a flaw needs a letter and a kind" {
-  var exercise = elm_street_mail(9, [1])
-  expect exercise.refusal(each("FLAW 0 jam1", "FLAW 2 jam1")) == "no-such-letter"
-  expect exercise.refusal(each("FLAW 1 wet", "MAIL 1 1 101")) == "usage"
-}
-
-test "a misplaced tray is reported as it's fed, and spoils the order" {
-  var exercise = elm_street_mail(9, [1, 2, 3])
-  exercise.tell(["START", "SWEEP"])
-  exercise.play("""
-    > FEED 2
-    misplaced tray 2 ahead-of 1
-    OK feeder 1
-    > FEED 1
-    OK feeder 3
-    """)
-  exercise.tell(["START", "SWEEP"])
-  exercise.play("""
-    > RESULT
-    place 1 letter 2 stop 2 route elm address 2 Elm St
-    place 2 letter 1 stop 1 route elm address 1 Elm St
-    place 3 letter 3 stop 3 route elm address 3 Elm St
-    OK letters 3 batch 2
-    """)
-}
-
-test "the batch is run again, as often as it takes, and goes back into its gaps" {
-  var exercise = elm_street_mail(9, [1, 2, 3, 4])
-  exercise.tell(["FLAW 4 unreadable", "START"])
-  expect exercise.refusal(each("BATCH", "RERUN")) == "unfinished"
-  exercise.tell(["SWEEP", "FEED 2 1", "START", "SWEEP"])
-  exercise.play("""
-    > BATCH
-    place 1 letter 2 stop 2 route elm address 2 Elm St
-    place 2 letter 1 stop 1 route elm address 1 Elm St
-    OK letters 3 batch 2
-    > RERUN
-    OK feeder 2
-    """)
-  exercise.tell(["START", "SWEEP", "FEED 2 1", "START"])
-  expect exercise.ask("SWEEP").contains("finished letters 3 batch 2")
-
-  exercise.tell(["RERUN", "START", "SWEEP", "FEED 1 2", "START", "SWEEP"])
-  exercise.play("""
-    > RESULT
-    place 1 letter 1 stop 1 route elm address 1 Elm St
-    place 2 letter 2 stop 2 route elm address 2 Elm St
-    place 3 letter 3 stop 3 route elm address 3 Elm St
-    OK letters 3 batch 0
-    > RERUN
-    ERR in-order there's nothing to run again
-    """)
-}
-
-test "a misplaced tray that did no harm needs no rerun" {
-  var exercise = elm_street_mail(9, [1, 4])
-  exercise.tell(["START", "SWEEP", "FEED 2 1", "START", "SWEEP"])
-  expect exercise.ask("BATCH") == "OK letters 2 batch 0"
-}
-
-test "every letter is accounted for, wherever it is" {
-  var exercise = elm_street_mail(1, [1, 2, 3, 4, 1])
-  exercise.tell(["FLAW 3 unreadable", "FLAW 4 jam1"])
-  expect exercise.ask("STATUS") == "OK loading stops 4 letters 5"
-  expect exercise.ask("LETTERS").count("at feeder") == 5
-
-  exercise.tell(["START", "SWEEP 1"])
-  exercise.play("""
-    > STATUS
-    bin 1 letters 0
-    bin 2 letters 1 full
-    tray 1 bin 1 letters 1
-    OK first-pass reruns 0 feeder 1 jam 1 bins 1 trays 1 shelves 0 rejects 1
-    > LETTERS
-    letter 1 at tray-1 stop 1 route elm address 1 Elm St
-    letter 2 at bin-2 stop 2 route elm address 2 Elm St
-    letter 3 at reject-unreadable stop 3 route elm address 3 Elm St
-    letter 4 at jam stop 4 route elm address 4 Elm St
-    letter 5 at feeder stop 1 route elm address 1 Elm St
-    OK letters 5
-    """)
-}
-
-test "the status recalls misplaced trays, and counts kept letters and rejects during a rerun" {
-  var exercise = elm_street_mail(9, [1, 2, 3, 4])
-  exercise.tell(["FLAW 4 unreadable", "START", "SWEEP", "FEED 2 1", "START", "SWEEP"])
-  exercise.play("""
-    > STATUS
-    bin 1 letters 0
-    bin 2 letters 0
-    misplaced tray 2 ahead-of 1
-    OK finished reruns 0 feeder 0 jam 0 bins 0 trays 0 shelves 3 rejects 1
-    > RERUN
-    OK feeder 2
-    > STATUS
-    bin 1 letters 0
-    bin 2 letters 0
-    OK first-pass reruns 1 feeder 2 jam 0 bins 0 trays 0 shelves 1 rejects 1
-    """)
 }
