@@ -1,5 +1,5 @@
 // Taking the mail through both passes, as a console sees it.
-import ./exercise { elm_street_mail }
+import ./exercise { Exercise, elm_street_mail }
 
 test "two passes, with a bin that fills in the first" {
   var exercise = elm_street_mail(2, [4, 2, 3, 4, 1])
@@ -181,6 +181,22 @@ test "a misplaced tray that did no harm needs no rerun" {
   var exercise = elm_street_mail(9, [1, 4])
   exercise.tell(["START", "SWEEP", "FEED 2 1", "START", "SWEEP"])
   expect exercise.ask("BATCH") == "OK letters 2 batch 0"
+}
+
+test "routes that come out in the wrong order make a batch" {
+  var exercise = Exercise.new()
+  exercise.tell(["ROUTE a", "STOP A", "ROUTE b", "STOP B", "LETTER A", "LETTER B"])
+  exercise.tell(["START", "SWEEP", "FEED 2 1", "START"])
+  exercise.play("""
+    > SWEEP
+    shelf bin 1 letters 2
+    finished letters 2 batch 2
+    OK swept 1
+    > BATCH
+    place 1 letter 2 stop 2 route b address B
+    place 2 letter 1 stop 1 route a address A
+    OK letters 2 batch 2
+    """)
 }
 
 test "the batch is run again, as often as it takes, and goes back into its gaps" {

@@ -1,5 +1,5 @@
 // Listing the rejects, and getting them to their carriers.
-import ./exercise { abc_exercise, each_space, elm_street_mail }
+import ./exercise { Exercise, abc_exercise, each_space, elm_street_mail }
 
 test "REJECTS lists the rejects by letter number at any time, and not a letter that's still jammed" {
   var exercise = elm_street_mail(9, [1, 2, 3, 4])
@@ -176,6 +176,16 @@ test "rejects from the second pass are filed, and given their places once all ar
   expect exercise.finished_ids() == [3, 4, 2, 1]
   expect exercise.refusal("FILE") == "no-rejects"
   expect exercise.refusal("FILE 2") == "not-reject"
+}
+
+test "a jammed letter has to be filed if clearing it ends the first pass" {
+  var exercise = Exercise.new()
+  exercise.tell(["ROUTE a", "STOP A", "LETTER A", "LETTER A", "FLAW 2 unreadable", "FLAW 2 jam1"])
+  expect exercise.ask("START") == "OK jam letter 2 feeder 0"
+  exercise.tell(["SWEEP", "CLEAR"])
+  expect exercise.refusal("REFEED 2") == "too-late"
+  exercise.tell(["FEED 1", "START", "SWEEP"])
+  expect exercise.ask("FILE") == "filed letter 2 place 2\nOK letters 2 rejects 0"
 }
 
 test "nothing is filed until a rerun has put the mail in order" {

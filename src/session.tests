@@ -63,6 +63,16 @@ test "a ROUTE that's over the quota takes no stops, and the last route can still
     """)
 }
 
+test "the latest route can't be carried on under too long a spelling, or once sorting has begun" {
+  var exercise = Exercise.new()
+  name = "w".repeat(31)
+  expect exercise.ask("ROUTE {name}'") == "OK route {name}'"
+  expect exercise.refusal("ROUTE {name}\u{2019}") == "usage"
+  expect exercise.refusal("STOP A") == "no-route"
+  exercise.tell(["ROUTE b", "STOP A", "LETTER A", "START"])
+  expect exercise.refusal("ROUTE b") == "started"
+}
+
 // Mail
 
 test "a letter has to be for a stop" {
@@ -142,4 +152,12 @@ test "nothing can be loaded once sorting has begun, until a reset" {
   expect exercise.refusal(line) == "started"
   expect exercise.ask("RESET") == "OK reset"
   expect exercise.ask("START") == "ERR no-mail load some letters first"
+}
+
+test "a reset brings back 4 bins of 10" {
+  var exercise = Exercise.new()
+  exercise.tell(["SETUP 2 1", "RESET", "ROUTE a", "STOP A"])
+  expect exercise.ask("PLAN").ends_with("\nOK stops 1 of 16")
+  exercise.tell(["MAIL 11 1"])
+  expect exercise.ask("START") == "full bin 1\nOK bin-full bin 1 feeder 1"
 }

@@ -8,6 +8,14 @@ test "a route or an address can't be given twice, however it's capitalized" {
   expect exercise.ask("ROUTE North") == "ERR duplicate there's already a route with that name"
 }
 
+test "an accent matches whether or not it's typed as a character of its own" {
+  var exercise = Exercise.new()
+  exercise.tell(["ROUTE a", "STOP 2 \u{c9}glise"])
+  expect exercise.refusal("STOP 2 E\u{301}glise") == "duplicate"
+  expect exercise.ask("LETTER 2 e\u{301}glise")
+    == "OK letter 1 stop 1 route a address 2 \u{c9}glise"
+}
+
 test "an address is the same stop, whatever kind of space it's typed with" {
   var exercise = elm_street(1)
   space = each_space()

@@ -1,5 +1,5 @@
 // Taking trays back off the feeder, as a console sees it.
-import ./exercise { abc_exercise, elm_street_mail, four_waiting_trays }
+import ./exercise { Exercise, abc_exercise, elm_street_mail, four_waiting_trays }
 
 test "a misplaced tray is taken back, and fed again in its turn" {
   var exercise = abc_exercise()
@@ -17,6 +17,29 @@ test "a misplaced tray is taken back, and fed again in its turn" {
   expect exercise.ask("FEED 1 2") == "OK feeder 4"
   exercise.tell(["START", "SWEEP"])
   expect exercise.finished_ids() == [3, 2, 4, 1]
+}
+
+test "trays go back by bin, and not by number" {
+  var exercise = Exercise.new()
+  exercise.tell(["SETUP 2 1", "ROUTE a", "STOP A", "STOP B"])
+  exercise.tell(["LETTER B", "LETTER B", "LETTER A", "START"])
+  expect exercise.ask("SWEEP") == "tray 1 bin 2 letters 1\nOK swept 1"
+  exercise.tell(["START"])
+  exercise.play("""
+    > SWEEP
+    tray 2 bin 1 letters 1
+    tray 3 bin 2 letters 1
+    second-pass trays 3
+    OK swept 2
+    > FEED 1 2 3
+    misplaced tray 1 ahead-of 2
+    OK feeder 3
+    > UNFEED 1
+    tray 1 bin 2 letters 1
+    OK feeder 2
+    > FEED 1
+    OK feeder 3
+    """)
 }
 
 test "UNFEED checks the stage and then each tray, and the trays go back to their old places" {
