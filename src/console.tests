@@ -188,77 +188,74 @@ test "the same holds when trays are taken back" (seed: Int) {
   _ = compare_exercise(seed, has_doubts: true)
 }
 
+// How a command begins, and some text that its reply has to have at least once.
+const outcomes: List<(Text, Text)> = [
+  // Loading
+  ("ROUTE", "ERR usage"),
+  ("ROUTE", "ERR duplicate"),
+  ("ROUTE WALK", "OK route walk"),
+  ("STOP", "ERR no-route"),
+  ("LETTER", "ERR unknown-address"),
+  ("FLAW", "ERR no-such-letter"),
+  ("PLAN", "ERR too-many-stops"),
+  ("STOP", "ERR started"),
+
+  // The passes
+  ("START", "ERR too-many-stops"),
+  ("START", "ERR no-mail"),
+  ("START", "unreadable\nrejected"),
+  ("START", "doubled\n"),
+  ("START", "OK bin-full"),
+  ("SWEEP", "ERR no-such-bin"),
+  ("SWEEP", "ERR empty-bin"),
+  ("CLEAR", "jammed\n"),
+  ("CLEAR", "ERR no-jam"),
+  ("RERUN", "\nOK"),
+  ("RERUN", "ERR in-order"),
+
+  // Trays
+  ("FEED", "\nmisplaced tray"),
+  ("FEED", "ahead-of 1\nmisplaced tray"),  // Two reports in one reply.
+  ("FEED", "ERR no-such-tray"),
+  ("FEED", "ERR duplicate"),
+  ("UNFEED", "\nOK"),
+  ("UNFEED", "\nmisplaced"),
+  ("UNFEED", "ERR not-started"),
+  ("UNFEED", "ERR first-pass"),
+  ("UNFEED", "ERR finished"),
+  ("UNFEED", "ERR not-fed"),
+  ("UNFEED", "ERR tray-begun"),
+  ("UNFEED", "ERR duplicate"),
+
+  // Rejects
+  ("REFEED", "\nOK"),
+  ("REFEED", "ERR too-late"),
+  ("REFEED", "ERR duplicate"),
+  ("REFEED", "ERR wrong-kind"),
+  ("KEY", "\nOK"),
+  ("KEY", "ERR wrong-kind"),
+  ("KEY", "ERR wrong-address"),
+  ("FILE \n", "filed"),  // A plain FILE.
+  ("FILE", "ERR unfinished"),
+  ("FILE", "ERR out-of-order"),
+  ("FILE", "ERR not-reject"),
+  ("FILE", "ERR duplicate"),
+  ("FILE", "ERR no-rejects"),
+]
+
 // Without this, a change to the odds above could leave the comparison with little to compare.
 test "the random exercises meet every kind of event and refusal" {
   transcripts = List.filled_by(300, seed => compare_exercise(seed, has_doubts: false))
     + List.filled_by(40, seed => compare_exercise(seed, has_doubts: true))
-  wanted = [
-    "ERR usage",
-    "ERR no-route",
-    "ERR duplicate",
-    "ERR unknown-address",
-    "ERR no-such-letter",
-    "PLAN\nERR too-many-stops",
-    "START\nERR too-many-stops",
-    "ERR no-mail",
-    "ERR started",
-    "ERR not-started",
-    "ERR no-such-bin",
-    "ERR empty-bin",
-    "ERR no-jam",
-    "ERR first-pass",
-    "ERR no-such-tray",
-    "ERR unfinished",
-    "ERR finished",
-    "ERR in-order",
-    "ERR too-late",
-    "ERR not-reject",
-    "ERR wrong-address",
-    "ERR out-of-order",
-    "ERR no-rejects",
-    "FILE \nfiled",
-    "unreadable\nrejected",
-    "doubled\n",
-    "jammed\n",
-    "OK bin-full",
-    "\nmisplaced tray",
-    "RERUN\nOK",
-  ]
-  expect wanted.filter(text => not transcripts.any(transcript => transcript.contains(text))) == []
-  expect transcripts.any(transcript => transcript.count("RERUN\nOK") >= 2)
-  expect transcripts.any(
-    transcript => transcript.contains("RERUN\nOK") and transcript.contains("filed")
-  )
-
   exchanges = transcripts.join("").split_text("> ").map(exchange => copy exchange)
-  feeds = exchanges.filter(exchange => exchange.starts_with("FEED"))
-  expect feeds.any(exchange => exchange.count("misplaced") >= 2)
-  expect feeds.any(exchange => exchange.contains("ERR duplicate"))
-
-  outcomes = [
-    ("ROUTE", "ERR usage"),
-    ("ROUTE", "ERR duplicate"),
-    ("ROUTE WALK", "OK route walk"),
-    ("UNFEED", "\nOK"),
-    ("UNFEED", "\nmisplaced"),
-    ("UNFEED", "ERR not-started"),
-    ("UNFEED", "ERR first-pass"),
-    ("UNFEED", "ERR finished"),
-    ("UNFEED", "ERR not-fed"),
-    ("UNFEED", "ERR tray-begun"),
-    ("UNFEED", "ERR duplicate"),
-    ("REFEED", "\nOK"),
-    ("REFEED", "ERR duplicate"),
-    ("REFEED", "ERR wrong-kind"),
-    ("KEY", "\nOK"),
-    ("KEY", "ERR wrong-kind"),
-    ("FILE", "ERR unfinished"),
-    ("FILE", "ERR not-reject"),
-    ("FILE", "ERR duplicate"),
-  ]
-  missing = outcomes.filter(((verb, reply)) => {
-    not exchanges.any(exchange => exchange.starts_with(verb) and exchange.contains(reply))
+  missing = outcomes.filter(((command, reply)) => {
+    not exchanges.any(exchange => exchange.starts_with(command) and exchange.contains(reply))
   })
 
   expect missing == []
+
+  // These take several commands of one exercise.
+  with_rerun = transcripts.filter(transcript => transcript.contains("RERUN\nOK"))
+  expect with_rerun.any(transcript => transcript.count("RERUN\nOK") >= 2)
+  expect with_rerun.any(transcript => transcript.contains("filed"))
 }
