@@ -1,6 +1,4 @@
-fn letters_for(stops: [Size]) -> List<Letter> {
-  List.filled_by(stops.size, i => Letter { id: i + 1, stop: stops[i] })
-}
+import ./mail { letters_for }
 
 fn batch_ids(stops: [Size]) -> List<Size> {
   pull(letters_for(stops)).batch.map(letter => letter.id)

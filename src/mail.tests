@@ -1,3 +1,8 @@
+// A letter for each of these stops, numbered from 1.
+pub fn letters_for(stops: [Size]) -> List<Letter> {
+  List.filled_by(stops.size, i => Letter { id: i + 1, stop: stops[i] })
+}
+
 fn made_up(count: Size, stops: Size, seed: Int) -> List<Letter> {
   var mail = Mail.new()
   mail.make_up(count, stops, seed, 0)

@@ -1,10 +1,11 @@
+import ./mail { letters_for }
+
 type Stop = Int where 0 <= it < 9
 type SmallCapacity = Int where 1 <= it <= 4
 
 // Three bins, and a letter for each of these stops.
 fn sorter_for(stops: [Stop], capacity: Capacity) -> Sorter {
-  letters = List.filled_by(stops.size, i => Letter { id: i + 1, stop: stops[i] })
-  Sorter(Plan(3, 9), capacity, letters, Map())
+  Sorter(Plan(3, 9), capacity, letters_for(stops.map(stop => Size(stop))), Map())
 }
 
 // Runs the feeder until it's empty, sweeping each bin that stops it, and then the rest.
