@@ -4,13 +4,28 @@ import tasks
 import server/listener
 import server/scenarios { checkpoint, send_sigterm, wait, write_bytes }
 
+// The replies that several tests expect.
+const route_a = "OK route a\n"
+const stop_a = "OK stop 1 route a address A\n"
+const stop_elm = "OK stop 1 route a address 1 Elm St\n"
+const too_long = "ERR too-long a line can have at most 1024 bytes\n"
+const silent = "BYE the console was silent for too long\n"
+const server_full = "BYE every sorter is in use\n"
+
 fn with_server(scenario: fn()) {
   scenarios.run(main, settings: ["--listen", "127.0.0.1:8090"], scenario)
 }
 
-// Sends text on the named connection, which stays open, and returns what arrives within a second.
-fn send(connection: Str, text: Str) -> Text {
-  write_bytes(connection, text, 1s).bytes().utf8_lossy()
+// Sends bytes on the named connection, which stays open, and returns what arrives within a second.
+fn send(connection: Str, bytes: [u8]) -> Text {
+  write_bytes(connection, bytes, 1s).bytes().utf8_lossy()
+}
+
+// Does the same, and expects the server to close the connection.
+fn last_words(connection: Str, bytes: [u8]) -> Text {
+  reply = write_bytes(connection, bytes, 1s)
+  expect reply.is_closed()
+  reply.bytes().utf8_lossy()
 }
 
 // Sends bytes on a new connection and closes its sending side, as a pipe does. Returns all that
@@ -29,31 +44,30 @@ fn pipe(bytes: [u8]) -> Text {
 
 test "consoles that work at once each have their own routes" with scenarios {
   with_server(() => {
-    replies = simulate(only: [], () => tasks.map_index(3, i => send("c{i}", "ROUTE north\r\n")))
-    expect replies == ["OK route north\n", "OK route north\n", "OK route north\n"]
+    replies = simulate(only: [], () => tasks.map_index(3, i => send("c{i}", "ROUTE a\r\n")))
+    expect replies == [route_a, route_a, route_a]
   })
 }
 
 test "a stranger's first line closes the connection, but a later slip doesn't" with scenarios {
   with_server(() => {
     unknown = "ERR unknown-command HELP lists the commands\n"
-    reply = write_bytes("stranger", "EHLO there\nROUTE north\n", 1s)
-    expect reply.bytes() == unknown.bytes and reply.is_closed()
+    expect last_words("stranger", "EHLO there\nROUTE a\n") == unknown
 
     replies = send("trainee", "\nROUTE a\nRUOTE b\nROUTE b\n")
-    expect replies == "OK route a\n{unknown}OK route b\n"
+    expect replies == "{route_a}{unknown}OK route b\n"
   })
 }
 
 test "a line of spaces of any kind is blank" with scenarios {
   with_server(() => {
-    expect send("a", " \t\u{a0}\u{3000}\nROUTE a\n\u{a0}\n") == "OK route a\n"
+    expect send("a", " \t\u{a0}\u{3000}\nROUTE a\n\u{a0}\n") == route_a
   })
 }
 
 test "a line of invisible characters is blank" with scenarios {
   with_server(() => {
-    expect send("a", "\u{200b}\nROUTE a\n\u{200b}\n\u{feff} \u{ad}\n") == "OK route a\n"
+    expect send("a", "\u{200b}\nROUTE a\n\u{200b}\n\u{feff} \u{ad}\n") == route_a
   })
 }
 
@@ -66,30 +80,27 @@ test "a file can begin with a byte order mark" with scenarios {
 test "invisible characters count toward a line's 1,024 bytes, and no other limit" with scenarios {
   with_server(() => {
     line = "ROUTE a{"\u{200b}".repeat(339)}"
-    expect send("a", "{line}\n{line}\u{ad}\n")
-      == "OK route a\nERR too-long a line can have at most 1024 bytes\n"
+    expect send("a", "{line}\n{line}\u{ad}\n") == "{route_a}{too_long}"
   })
 }
 
-const not_utf8 = "ERR encoding a line has to be in UTF-8\n"
-
 test "a line in Latin-1 is refused for its encoding, and its ROUTE counts" with scenarios {
+  not_utf8 = "ERR encoding a line has to be in UTF-8\n"
   stop = concat(["STOP 2 Gro", [0xdf], "e\n"])
   route = concat(["ROUTE m", [0xfc], "hle\n"])
   with_server(() => {
-    replies = write_bytes("a", concat(["ROUTE a\n", stop, "STOP A\n", route]), 1s).bytes()
-    expect replies.utf8_lossy() == "OK route a\n{not_utf8}OK stop 1 route a address A\n{not_utf8}"
+    replies = send("a", concat(["ROUTE a\n", stop, "STOP A\n", route]))
+    expect replies == "{route_a}{not_utf8}{stop_a}{not_utf8}"
     expect send("a", "STOP B\n") == "ERR no-route begin a ROUTE first\n"
 
-    reply = write_bytes("b", route, 1s)
-    expect reply.bytes() == not_utf8.bytes and reply.is_closed()
+    expect last_words("b", route) == not_utf8
   })
 }
 
 test "a first line that's too long closes the connection" with scenarios {
   with_server(() => {
-    reply = write_bytes("a", "STOP {"x".repeat(1_020)}\n", 1s)
-    expect reply.bytes() == "BYE a line can have at most 1024 bytes\n" and reply.is_closed()
+    line = "STOP {"x".repeat(1_020)}\n"
+    expect last_words("a", line) == "BYE a line can have at most 1024 bytes\n"
   })
 }
 
@@ -100,8 +111,7 @@ test "a FEED that's too long is refused, and its trays can still be fed" with sc
     expect first_pass.contains("second-pass trays 300\n")
 
     trays = List.filled_by(300, at => "{at + 1}")
-    expect send("a", "FEED {trays.join(" ")}\n")
-      == "ERR too-long a line can have at most 1024 bytes\n"
+    expect send("a", "FEED {trays.join(" ")}\n") == too_long
     expect send("a", "FEED {trays[..150].join(" ")}\n") == "OK feeder 150\n"
     expect send("a", "FEED {trays[150..].join(" ")}\n") == "OK feeder 300\n"
   })
@@ -119,7 +129,7 @@ test "no bad line costs a trainee the exercise" (filler: List<u8>, repeats: Repe
 
   with_server(() => {
     _ = send("a", "ROUTE a\nSTOP 1 Elm St\nMAIL 3 1\n")
-    reply = write_bytes("a", line, 1s).bytes().utf8_lossy()
+    reply = send("a", line)
     expect reply.starts_with("ERR ") and reply.count("\n") == 1
     expect send("a", "STATUS\n") == "OK loading stops 1 letters 3\n"
   })
@@ -128,20 +138,20 @@ test "no bad line costs a trainee the exercise" (filler: List<u8>, repeats: Repe
 test "a line that's too long doesn't count as a ROUTE" with scenarios {
   with_server(() => {
     expect send("a", "ROUTE a\nROUTE {"b".repeat(1_024)}\n").contains("ERR too-long ")
-    expect send("a", "STOP A\n") == "OK stop 1 route a address A\n"
+    expect send("a", "STOP A\n") == stop_a
   })
 }
 
 test "a line can have 1,024 bytes" with scenarios {
   ending = each("\n", "\r\n")
   with_server(() => {
-    expect send("a", "{"ROUTE north".pad_end(1_024)}{ending}") == "OK route north\n"
+    expect send("a", "{"ROUTE a".pad_end(1_024)}{ending}") == route_a
   })
 }
 
 test "a file's last command is answered without a line ending" with scenarios {
   with_server(() => {
-    loaded = "OK route a\nOK stop 1 route a address A\n"
+    loaded = "{route_a}{stop_a}"
     expect pipe("ROUTE a\nSTOP A\nLETTER A") == "{loaded}OK letter 1 stop 1 route a address A\n"
     expect pipe("ROUTE a\nSTOP A\n ") == loaded
   })
@@ -171,22 +181,21 @@ test "a first line can come late and in pieces, but can't take a minute" with sc
   with_server(() => {
     expect send("a", blank) == ""
     wait(59m)
-    expect send("a", "ROUTE no") == ""
+    expect send("a", "ROU") == ""
     wait(55s)
-    expect send("a", "rth\n") == "OK route north\n"
+    expect send("a", "TE a\n") == route_a
 
     expect send("b", "{blank}ROUTE so") == ""
     wait(40s)
     expect send("b", "u") == ""
     wait(21s)
-    reply = write_bytes("b", "", 1s)
-    expect reply.bytes() == "BYE the console was silent for too long\n" and reply.is_closed()
+    expect last_words("b", "") == silent
   })
 }
 
 test "a line that's too long can't stall for an hour" with scenarios {
   with_server(() => {
-    expect send("a", "ROUTE north\n{"x".repeat(2_000)}") == "OK route north\n"
+    expect send("a", "ROUTE a\n{"x".repeat(2_000)}") == route_a
     wait(59m)
     expect send("a", "x".repeat(2_000)) == ""
     wait(61m)
@@ -196,23 +205,23 @@ test "a line that's too long can't stall for an hour" with scenarios {
 
 test "an exercise survives a break, but not an hour of silence" with scenarios {
   with_server(() => {
-    expect send("a", "ROUTE north\n") == "OK route north\n"
+    expect send("a", "ROUTE a\n") == route_a
     wait(59m)
-    expect send("a", "STOP 1 Elm St\n") == "OK stop 1 route north address 1 Elm St\n"
+    expect send("a", "STOP 1 Elm St\n") == stop_elm
     wait(61m)
-    expect send("a", "") == "BYE the console was silent for too long\n"
+    expect send("a", "") == silent
   })
 }
 
 test "a pause within a line gets the same hour, once a command has been sent" with scenarios {
   with_server(() => {
-    expect send("a", "ROUTE a\nSTOP 1 El") == "OK route a\n"
+    expect send("a", "ROUTE a\nSTOP 1 El") == route_a
     wait(5m)
-    expect send("a", "m St\n ") == "OK stop 1 route a address 1 Elm St\n"
+    expect send("a", "m St\n ") == stop_elm
     wait(59m)
     expect send("a", "STATUS\n ") == "OK loading stops 1 letters 0\n"
     wait(61m)
-    expect send("a", "") == "BYE the console was silent for too long\n"
+    expect send("a", "") == silent
 
     expect send("b", "STA") == ""
     wait(2m)
@@ -242,19 +251,19 @@ type Bursts = List<Burst> where it.size <= 12
 test "no pause of under an hour changes a reply, even on a full server" (bursts: Bursts)
     with scenarios {
   (typed, wanted) = each(
-    ("STOP 1 Elm St\r\n \nMAIL 3 1\n", "OK stop 1 route a address 1 Elm St\nOK letters 3\n"),
-    ("{"x".repeat(2_000)}\n", "ERR too-long a line can have at most 1024 bytes\n"),
+    ("STOP 1 Elm St\r\n \nMAIL 3 1\n", "{stop_elm}OK letters 3\n"),
+    ("{"x".repeat(2_000)}\n", too_long),
   )
 
   scenarios.run(serve_one_console, () => {
-    expect send("a", "ROUTE a\n") == "OK route a\n"
+    expect send("a", "ROUTE a\n") == route_a
     var at = max(typed.size - 40, 0), replies = send("a", typed[..at])
     for number, burst in bursts {
       end = min(at + burst.keys, typed.size)
       replies += send("a", if at < end { typed[at..end] } else { " " })
       at = end
       wait(Duration.from_seconds(burst.pause))
-      expect send("other {number}", "") == "BYE every sorter is in use\n"
+      expect send("other {number}", "") == server_full
     }
 
     expect replies + send("a", typed[at..]) == wanted
@@ -263,12 +272,12 @@ test "no pause of under an hour changes a reply, even on a full server" (bursts:
 
 test "a trainee who takes over an hour on one line keeps the sorter" with scenarios {
   scenarios.run(serve_one_console, () => {
-    expect send("a", "ROUTE a\nSTO") == "OK route a\n"
+    expect send("a", "ROUTE a\nSTO") == route_a
     wait(40m)
     expect send("a", "P") == ""
     wait(40m)
-    expect send("b", "") == "BYE every sorter is in use\n"
-    expect send("a", " A\n") == "OK stop 1 route a address A\n"
+    expect send("b", "") == server_full
+    expect send("a", " A\n") == stop_a
   })
 }
 
@@ -277,14 +286,14 @@ test "a client that hasn't finished a first line gives way on a full server" wit
   scenarios.run(serve_one_console, () => {
     expect send("stranger", begun) == ""
     wait(10s)
-    expect send("a", "ROUTE a\n") == "OK route a\n"
+    expect send("a", "ROUTE a\n") == route_a
     expect write_bytes("stranger", "", 1s).is_closed()
   })
 }
 
 test "a shutdown doesn't wait for an idle console" with scenarios {
   with_server(() => {
-    expect send("a", "ROUTE north\n") == "OK route north\n"
+    expect send("a", "ROUTE a\n") == route_a
     since = checkpoint()
     send_sigterm()
     expect since.exit_codes() == [0]
