@@ -16,6 +16,19 @@ fn with_server(scenario: fn()) {
   scenarios.run(main, settings: ["--listen", "127.0.0.1:8090"], scenario)
 }
 
+// This is main with room for one console, so that a test can fill it.
+fn serve_one_console() -> u8 {
+  _ = listener.serve(
+    "127.0.0.1",
+    8090,
+    listener.Options { ..talk.options, max_connections: 1 },
+    port => Console.line("listening on 127.0.0.1:{port}"),
+    connection => talk.handle_connection(edit connection),
+    talk.send_goodbye,
+  )
+  0
+}
+
 // Sends bytes on the named connection, which stays open, and returns what arrives within a second.
 fn send(connection: Str, bytes: [u8]) -> Text {
   write_bytes(connection, bytes, 1s).bytes().utf8_lossy()
@@ -49,15 +62,19 @@ test "consoles that work at once each have their own routes" with scenarios {
   })
 }
 
-test "a stranger's first line closes the connection, but a later slip doesn't" with scenarios {
+test "a shutdown doesn't wait for an idle console" with scenarios {
   with_server(() => {
-    unknown = "ERR unknown-command HELP lists the commands\n"
-    expect last_words("stranger", "EHLO there\nROUTE a\n") == unknown
-
-    replies = send("trainee", "\nROUTE a\nRUOTE b\nROUTE b\n")
-    expect replies == "{route_a}{unknown}OK route b\n"
+    expect send("a", "ROUTE a\n") == route_a
+    since = checkpoint()
+    send_sigterm()
+    expect since.exit_codes() == [0]
+    elapsed_ms = checkpoint().at - since.at
+    expect elapsed_ms < 1000
+    expect send("a", "") == "BYE the server is stopping\n"
   })
 }
+
+// Blank lines and bad ones
 
 test "a line of spaces of any kind is blank" with scenarios {
   with_server(() => {
@@ -77,10 +94,13 @@ test "a file can begin with a byte order mark" with scenarios {
   })
 }
 
-test "invisible characters count toward a line's 1,024 bytes, and no other limit" with scenarios {
+test "a stranger's first line closes the connection, but a later slip doesn't" with scenarios {
   with_server(() => {
-    line = "ROUTE a{"\u{200b}".repeat(339)}"
-    expect send("a", "{line}\n{line}\u{ad}\n") == "{route_a}{too_long}"
+    unknown = "ERR unknown-command HELP lists the commands\n"
+    expect last_words("stranger", "EHLO there\nROUTE a\n") == unknown
+
+    replies = send("trainee", "\nROUTE a\nRUOTE b\nROUTE b\n")
+    expect replies == "{route_a}{unknown}OK route b\n"
   })
 }
 
@@ -94,6 +114,40 @@ test "a line in Latin-1 is refused for its encoding, and its ROUTE counts" with 
     expect send("a", "STOP B\n") == "ERR no-route begin a ROUTE first\n"
 
     expect last_words("b", route) == not_utf8
+  })
+}
+
+type Repeats = Int where 0 <= it <= 3_000
+
+// Nothing that begins in these ways can be accepted before START. The line ends with a command, in
+// case its end is taken for a line of its own.
+test "no bad line costs a trainee the exercise" (filler: List<u8>, repeats: Repeats)
+    with scenarios {
+  var line = copy each("?", "FEED ", "GET / HTTP/1.1 ").bytes
+  for _ in 0..repeats { line += filler.filter(byte => byte != '\n') }
+  line.extend(" RESET\n")
+
+  with_server(() => {
+    _ = send("a", "ROUTE a\nSTOP 1 Elm St\nMAIL 3 1\n")
+    reply = send("a", line)
+    expect reply.starts_with("ERR ") and reply.count("\n") == 1
+    expect send("a", "STATUS\n") == "OK loading stops 1 letters 3\n"
+  })
+}
+
+// Long lines
+
+test "a line can have 1,024 bytes" with scenarios {
+  ending = each("\n", "\r\n")
+  with_server(() => {
+    expect send("a", "{"ROUTE a".pad_end(1_024)}{ending}") == route_a
+  })
+}
+
+test "invisible characters count toward a line's 1,024 bytes, and no other limit" with scenarios {
+  with_server(() => {
+    line = "ROUTE a{"\u{200b}".repeat(339)}"
+    expect send("a", "{line}\n{line}\u{ad}\n") == "{route_a}{too_long}"
   })
 }
 
@@ -117,24 +171,6 @@ test "a FEED that's too long is refused, and its trays can still be fed" with sc
   })
 }
 
-type Repeats = Int where 0 <= it <= 3_000
-
-// Nothing that begins in these ways can be accepted before START. The line ends with a command, in
-// case its end is taken for a line of its own.
-test "no bad line costs a trainee the exercise" (filler: List<u8>, repeats: Repeats)
-    with scenarios {
-  var line = copy each("?", "FEED ", "GET / HTTP/1.1 ").bytes
-  for _ in 0..repeats { line += filler.filter(byte => byte != '\n') }
-  line.extend(" RESET\n")
-
-  with_server(() => {
-    _ = send("a", "ROUTE a\nSTOP 1 Elm St\nMAIL 3 1\n")
-    reply = send("a", line)
-    expect reply.starts_with("ERR ") and reply.count("\n") == 1
-    expect send("a", "STATUS\n") == "OK loading stops 1 letters 3\n"
-  })
-}
-
 test "a line that's too long doesn't count as a ROUTE" with scenarios {
   with_server(() => {
     expect send("a", "ROUTE a\nROUTE {"b".repeat(1_024)}\n").contains("ERR too-long ")
@@ -142,12 +178,17 @@ test "a line that's too long doesn't count as a ROUTE" with scenarios {
   })
 }
 
-test "a line can have 1,024 bytes" with scenarios {
-  ending = each("\n", "\r\n")
+test "a line that's too long can't stall for an hour" with scenarios {
   with_server(() => {
-    expect send("a", "{"ROUTE a".pad_end(1_024)}{ending}") == route_a
+    expect send("a", "ROUTE a\n{"x".repeat(2_000)}") == route_a
+    wait(59m)
+    expect send("a", "x".repeat(2_000)) == ""
+    wait(61m)
+    expect write_bytes("a", "", 1s).is_closed()
   })
 }
+
+// A last line with no ending
 
 test "a file's last command is answered without a line ending" with scenarios {
   with_server(() => {
@@ -176,6 +217,8 @@ test "what a browser sends isn't taken for a last line" with scenarios {
   with_server(() => { expect pipe(request) == "" })
 }
 
+// Pauses, and a full server
+
 test "a first line can come late and in pieces, but can't take a minute" with scenarios {
   blank = each("", "\n")
   with_server(() => {
@@ -190,16 +233,6 @@ test "a first line can come late and in pieces, but can't take a minute" with sc
     expect send("b", "u") == ""
     wait(21s)
     expect last_words("b", "") == silent
-  })
-}
-
-test "a line that's too long can't stall for an hour" with scenarios {
-  with_server(() => {
-    expect send("a", "ROUTE a\n{"x".repeat(2_000)}") == route_a
-    wait(59m)
-    expect send("a", "x".repeat(2_000)) == ""
-    wait(61m)
-    expect write_bytes("a", "", 1s).is_closed()
   })
 }
 
@@ -227,19 +260,6 @@ test "a pause within a line gets the same hour, once a command has been sent" wi
     wait(2m)
     expect write_bytes("b", "", 1s).is_closed()
   })
-}
-
-// This is main with room for one console, so that a test can fill it.
-fn serve_one_console() -> u8 {
-  _ = listener.serve(
-    "127.0.0.1",
-    8090,
-    listener.Options { ..talk.options, max_connections: 1 },
-    port => Console.line("listening on 127.0.0.1:{port}"),
-    connection => talk.handle_connection(edit connection),
-    talk.send_goodbye,
-  )
-  0
 }
 
 type Keys = Int where 1 <= it <= 12
@@ -288,17 +308,5 @@ test "a client that hasn't finished a first line gives way on a full server" wit
     wait(10s)
     expect send("a", "ROUTE a\n") == route_a
     expect write_bytes("stranger", "", 1s).is_closed()
-  })
-}
-
-test "a shutdown doesn't wait for an idle console" with scenarios {
-  with_server(() => {
-    expect send("a", "ROUTE a\n") == route_a
-    since = checkpoint()
-    send_sigterm()
-    expect since.exit_codes() == [0]
-    elapsed_ms = checkpoint().at - since.at
-    expect elapsed_ms < 1000
-    expect send("a", "") == "BYE the server is stopping\n"
   })
 }
