@@ -1,7 +1,7 @@
 // Accounts for the letters, by looking in every place that can hold one.
 import ./job { Job }
 import ./mail { Letter, Mishap }
-import ./sorter { Reject, Sorter, Tray }
+import ./sorter { Reject, Sorter, Tray, times_rejected }
 
 pub type Location = feeder | jam | bin(Size) | tray(Size) | shelf | shelf_by_hand | reject(Mishap)
 pub data Sighting { letter: Letter, location: Location }
@@ -17,10 +17,7 @@ pub fn find_letters(job: Job) -> List<Sighting> {
 
   kept = job.kept.filter_map(place => place)
   prove every letter: Letter { kept.count_of(letter) == job.kept.count_of(letter) }
-  found = in_sorter(job.sorter)
-    + among_rejects(job.earlier_rejects)
-    + all_at(kept, :shelf)
-    + all_at(job.filed, :shelf_by_hand)
+  found = in_sorter(job.sorter) + all_at(kept, :shelf)
   found.sorted_by(sighting => sighting.letter.id)
 }
 
@@ -34,6 +31,7 @@ fn in_sorter(sorter: Sorter) -> List<Sighting> {
     + in_trays(sorter.rack)
     + in_piles(sorter.shelves, _ => :shelf)
     + among_rejects(sorter.rejects)
+    + all_at(sorter.filed, :shelf_by_hand)
 }
 
 fn in_piles(piles: [List<Letter>], locate: fn(Size) -> Location) -> List<Sighting> {
@@ -58,7 +56,7 @@ fn in_trays(trays: [Tray]) -> List<Sighting> {
 
 fn among_rejects(rejects: [Reject]) -> List<Sighting> {
   claim every letter: Letter {
-    times_seen(result, letter) == rejects.count(reject => reject.letter == letter)
+    times_seen(result, letter) == times_rejected(rejects, letter)
   }
 
   rejects.map(reject => Sighting { letter: reject.letter, location: :reject(reject.mishap) })

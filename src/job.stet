@@ -4,7 +4,7 @@ import ./mail { Letter, Mail, in_walking_order }
 import ./refusal { Refusal }
 import ./sorter {
   Halt, Misplaced, Reject, Sorter, SweptTo, all_get_through, find_reject, gets_through,
-  have_true_reasons, with_id,
+  have_true_reasons, times_rejected, with_id,
 }
 
 pub type Job {
@@ -12,14 +12,12 @@ pub type Job {
 
   // During a rerun, the finished mail with gaps for the letters that are in the sorter.
   pub readonly kept: List<Letter?> = [],
-  pub readonly earlier_rejects: List<Reject> = [],  // A rerun or FILE takes these from the sorter.
-  pub readonly filed: List<Letter> = [],            // In the order that they were filed.
   pub readonly reruns: Size = 0,
 }
   claim if @reruns == 0 { @kept.size == 0 }
   claim every letter: Letter { @copies(letter) == 0 or letter.stop < @sorter.plan.stops }
 
-  // During a rerun the sorter holds exactly the batch, and has no flaws that could hold any back.
+  // During a rerun the sorter runs exactly the batch, and has no flaws that could hold any back.
   claim if @reruns > 0 { @sorter.flaws.size == 0 }
   claim if @reruns > 0 {
     any spoiled: List<Letter> { @is_rerunning(spoiled) }
@@ -30,27 +28,24 @@ pub type Job {
 
 spec fn Job.is_rerunning(self, spoiled: [Letter]) -> Bool {
   batch.is_kept_from(@kept, spoiled) and every letter: Letter {
-    @sorter.copies(letter) == batch.at_gaps(@kept, spoiled).count_of(letter)
+    @sorter.copies_in_run(letter) == batch.at_gaps(@kept, spoiled).count_of(letter)
   }
 }
 
 // How many times a letter is found, in the sorter or out of it.
 pub spec fn Job.copies(self, letter: Letter) -> Int {
-  @sorter.copies(letter)
-    + @kept.count_of(letter)
-    + @earlier_rejects.count(reject => reject.letter == letter)
-    + @filed.count_of(letter)
+  @sorter.copies(letter) + @kept.count_of(letter)
 }
 
 // Whether the job holds exactly these letters, and has treated them as their flaws say.
 pub spec fn Job.is_sorting(self, loaded: Mail) -> Bool {
   (every letter: Letter { @copies(letter) == loaded.letters.count_of(letter) })
-    and have_true_reasons(loaded.flaws, @earlier_rejects)
+    and have_true_reasons(loaded.flaws, @sorter.rejects)
     and if @reruns == 0 {
       identical(@sorter.flaws, loaded.flaws)
     } else {
       every letter: Letter {
-        if @sorter.copies(letter) + @kept.count_of(letter) > 0 {
+        if @sorter.copies_in_run(letter) + @kept.count_of(letter) > 0 {
           gets_through(loaded.flaws, @sorter.cured, :second, letter)
         }
       }
@@ -75,8 +70,6 @@ pub fn Job.try_second_pass(edit self) -> Bool { @sorter.try_second_pass() }
 pub fn Job.feed_tray(edit self, number: Int) { @sorter.feed_tray(number) }
 pub fn Job.unfeed(edit self, numbers: [Int]) -> List<Misplaced> { @sorter.unfeed(numbers) }
 
-pub spec fn Job.all_rejects(self) -> [Reject] { @earlier_rejects + @sorter.rejects }
-
 // The reject with this id, among those that can still go back on the feeder.
 pub spec fn Job.returnable(self, id: Int) -> Reject? {
   if @reruns > 0 or @sorter.pass is :second { return none }
@@ -88,8 +81,8 @@ pub spec fn Job.returnable(self, id: Int) -> Reject? {
 pub spec fn Job.has_sent_back(self, earlier: Job, ids: [Int]) -> Bool {
   @sorter.feeder.items().map(letter => Int(letter.id))
       == earlier.sorter.feeder.items().map(letter => Int(letter.id)) + ids
-    and (every reject in earlier.all_rejects() {
-      @all_rejects().has(reject) or ids.has(reject.letter.id)
+    and (every reject in earlier.sorter.rejects {
+      @sorter.rejects.has(reject) or ids.has(reject.letter.id)
     })
     and every id: Size {
       @sorter.cured.has(id)
@@ -97,8 +90,6 @@ pub spec fn Job.has_sent_back(self, earlier: Job, ids: [Int]) -> Bool {
           or (ids.has(id) and earlier.returnable(id) is some(reject) and reject.carried_by is none))
     }
 }
-
-pub fn Job.rejects(self) -> List<Reject> { @earlier_rejects + @sorter.rejects }
 
 pub spec fn Job.can_refeed(self, ids: [Int]) -> Bool {
   @reruns == 0 and @sorter.pass is :first and every j, id in ids {
@@ -160,59 +151,25 @@ pub spec fn Job.is_in_order(self) -> Bool {
   @finished_mail() returns finished and in_walking_order(finished)
 }
 
-pub spec fn Job.can_file(self, ids: [Int]) -> Bool {
-  @is_in_order() and every j, id in ids {
-    (any reject in @all_rejects() { reject.letter.id == id }) and not ids[..j].has(id)
-  }
-}
-
-// Whether just these rejects have been filed, in this order.
-pub spec fn Job.has_filed(self, earlier: Job, ids: [Int]) -> Bool {
-  @filed.map(letter => Int(letter.id)) == earlier.filed.map(letter => Int(letter.id)) + ids
-    and every reject in earlier.all_rejects() {
-      @all_rejects().has(reject) or ids.has(reject.letter.id)
-    }
-}
+pub spec fn Job.can_file(self, ids: [Int]) -> Bool { @is_in_order() and @sorter.can_file(ids) }
 
 // Puts rejects into the finished mail by hand.
 pub fn Job.file(edit self, ids: [Int]) {
   claim if fails { identical(self, old self) }
   claim succeeds == (old self).can_file(ids)
-  claim if succeeds { @has_filed(old self, ids) }
+  claim if succeeds { @sorter.has_filed(old @sorter, ids) }
 
   @check_mail_in_order()
-  var named = List<Letter>(), left = @rejects()
-  for at, id in ids {
-    invariant @can_file(ids[..at])
-    invariant named.map(letter => Int(letter.id)) == ids[..at]
-    invariant every reject in left { @all_rejects().has(reject) }
-    invariant every reject in @all_rejects() { left.has(reject) or ids[..at].has(reject.letter.id) }
-    invariant every letter: Letter {
-      named.count_of(letter) + left.count(reject => reject.letter == letter)
-        == @all_rejects().count(reject => reject.letter == letter)
-    }
-
-    if ids[..at].has(id) { fail Refusal.letter_named_twice(id) }
-    named.push(left.remove(find_reject(left, id)).letter)
-  }
-
-  @filed.append(named)
-  @earlier_rejects = left
-  @sorter.give_up_rejects()
+  @sorter.file(ids)
 }
 
 pub fn Job.file_all(edit self) {
   claim if fails { identical(self, old self) }
-  claim succeeds == ((old self).is_in_order() and (old self).all_rejects().size > 0)
-  claim if succeeds { @all_rejects().size == 0 }
+  claim succeeds == ((old self).is_in_order() and old @sorter.rejects.size > 0)
+  claim if succeeds { @sorter.rejects.size == 0 }
 
   @check_mail_in_order()
-  letters = @rejects().map(reject => reject.letter).sorted_by(letter => letter.id)
-  if letters.is_empty() { fail Refusal.no_rejects }
-
-  @filed.append(letters)
-  @earlier_rejects.clear()
-  @sorter.give_up_rejects()
+  @sorter.file_all()
 }
 
 fn Job.check_mail_in_order(self) {
@@ -229,26 +186,24 @@ pub fn Job.finished_mail(self) -> List<Letter> {
   // Each letter either goes to its carrier or is among the rejects.
   claim if succeeds {
     every letter: Letter {
-      result.count_of(letter)
-          + (@earlier_rejects + @sorter.rejects).count(reject => reject.letter == letter)
-        == @copies(letter)
+      result.count_of(letter) + times_rejected(@sorter.rejects, letter) == @copies(letter)
     }
   }
 
   // Filing leaves the mail in order. At each stop the machine's letters come first, as they came
   // out, and then those that were filed, as they were named.
-  claim if succeeds and @filed.size > 0 {
+  claim if succeeds and @sorter.filed.size > 0 {
     in_walking_order(result)
       and @machine_mail() returns sorted
-      and keeps_ties(result, sorted + @filed, (a, b) => a.stop < b.stop)
+      and keeps_ties(result, sorted + @sorter.filed, (a, b) => a.stop < b.stop)
   }
 
   sorted = @machine_mail()
-  if @filed.is_empty() { return sorted }
+  if @sorter.filed.is_empty() { return sorted }
 
   // Letters are only filed into mail that's in order. So a stable sort puts each just behind the
   // last for its own stop or an earlier one, and moves no other.
-  (sorted + @filed).sorted_by(letter => letter.stop)
+  (sorted + @sorter.filed).sorted_by(letter => letter.stop)
 }
 
 // The finished mail, without the letters that were filed by hand.
@@ -258,8 +213,8 @@ pub fn Job.machine_mail(self) -> List<Letter> {
   claim if succeeds {
     every letter: Letter {
       result.count_of(letter)
-          + @filed.count_of(letter)
-          + (@earlier_rejects + @sorter.rejects).count(reject => reject.letter == letter)
+          + @sorter.filed.count_of(letter)
+          + times_rejected(@sorter.rejects, letter)
         == @copies(letter)
     }
   }
@@ -307,8 +262,7 @@ pub fn Job.rerun(edit self) {
   pulled = batch.pull(finished)
   if pulled.batch.is_empty() { fail Refusal.in_order }
 
-  @earlier_rejects.extend(@sorter.rejects)
-  @sorter = Sorter(@sorter.plan, @sorter.capacity, pulled.batch, Map(), @sorter.cured)
+  @sorter = @sorter.for_rerun(pulled.batch)
   @kept = pulled.kept
   @reruns = Size.of(@reruns + 1) else too_many_reruns()
   prove @is_rerunning(finished)

@@ -19,8 +19,9 @@ pub fn run(edit job: Job, operation: Operation) -> Text {
   claim if succeeds { job.sorter.is_finished() or has_work_left(job) }
 
   // No work at the machine takes a letter from the rejects, cures one or files one.
-  claim (old job).all_rejects().is_prefix_of(job.all_rejects())
-  claim identical(job.sorter.cured, old job.sorter.cured) and job.filed == old job.filed
+  claim (old job.sorter.rejects).is_prefix_of(job.sorter.rejects)
+  claim identical(job.sorter.cured, old job.sorter.cured)
+    and job.sorter.filed == old job.sorter.filed
 
   // The trainee is told of each new report, and only FEED and UNFEED make one.
   claim if succeeds and operation is :feed(_) {
@@ -57,6 +58,11 @@ pub fn run(edit job: Job, operation: Operation) -> Text {
   if job.try_second_pass() { events.add("second-pass trays {job.sorter.rack.size}\n") }
   if job.sorter.is_finished() {
     events.add("finished {reports.verdict(job.finished_mail())}\n")
+  }
+
+  // Without this step, the proof that there's work left takes a long search.
+  prove if job.sorter.pass is :second and job.sorter.rack.first() is some(tray) {
+    job.sorter.can_feed(tray.number)
   }
 
   events + "OK {outcome}\n"

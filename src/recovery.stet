@@ -35,12 +35,12 @@ pub fn run(edit job: Job, routes: Routes, recovery: Recovery) -> Text {
       "OK feeder {job.sorter.feeder.size}\n"
     }
     :file(ids) => {
-      earlier = job.filed.size
+      earlier = job.sorter.filed.size
       job.file(ids)
       reports.filed(job, earlier)
     }
     :file_all => {
-      earlier = job.filed.size
+      earlier = job.sorter.filed.size
       job.file_all()
       reports.filed(job, earlier)
     }
@@ -56,7 +56,7 @@ pub spec fn is_allowed(job: Job, routes: Routes, recovery: Recovery) -> Bool {
       and routes.stops.get(reject.letter.stop) is some(stop)
       and stop.has_address(typed)
     :file(ids) => job.can_file(ids)
-    :file_all => job.is_in_order() and job.all_rejects().size > 0
+    :file_all => job.is_in_order() and job.sorter.rejects.size > 0
   }
 }
 
@@ -64,7 +64,7 @@ pub spec fn has_carried_out(earlier: Job, job: Job, recovery: Recovery) -> Bool 
   match recovery {
     :refeed(ids) => job.has_sent_back(earlier, ids)
     :key(id, _) => job.has_sent_back(earlier, [id])
-    :file(ids) => job.has_filed(earlier, ids) and job.is_in_order()
-    :file_all => job.all_rejects().size == 0 and job.is_in_order()
+    :file(ids) => job.sorter.has_filed(earlier.sorter, ids) and job.is_in_order()
+    :file_all => job.sorter.rejects.size == 0 and job.is_in_order()
   }
 }

@@ -105,18 +105,18 @@ pub fn rejects(routes: Routes, current: [Reject]) -> Text {
 
 // Where the filed letters stand now, but for this many that were filed earlier.
 pub fn filed(job: Job, earlier: Size) -> Text {
-  proved require job.sorter.is_finished(), earlier <= job.filed.size
+  proved require job.sorter.is_finished(), earlier <= job.sorter.filed.size
 
   mail = job.finished_mail()
   var places = Map<Size, Size>()
   for place, letter in mail { places[letter.id] = place }
 
   var reply = ""
-  for letter in job.filed[earlier..] {
+  for letter in job.sorter.filed[earlier..] {
     reply.add("filed letter {letter.id} place {places[letter.id] + 1}\n")
   }
 
-  reply + "OK letters {mail.size} rejects {job.rejects().size}\n"
+  reply + "OK letters {mail.size} rejects {job.sorter.rejects.size}\n"
 }
 
 pub fn verdict(mail: [Letter]) -> Text { "letters {mail.size} batch {batch.pull(mail).batch.size}" }

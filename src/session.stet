@@ -9,7 +9,7 @@ import ./recovery
 import ./refusal { Refusal }
 import ./reports
 import ./routes { Routes, Stop }
-import ./sorter { Sorter, gets_through }
+import ./sorter { Sorter, gets_through, times_rejected }
 
 pub type Session {
   routes: Routes = Routes.new(),
@@ -72,10 +72,10 @@ pub fn Session.respond(edit self, line: [u8]) -> Text {
       and command is not :recover(_)
       and @job is some(job) {
     match old @job {
-      some(earlier) => earlier.all_rejects().is_prefix_of(job.all_rejects())
+      some(earlier) => earlier.sorter.rejects.is_prefix_of(job.sorter.rejects)
         and identical(job.sorter.cured, earlier.sorter.cured)
-        and job.filed == earlier.filed
-      none => job.sorter.cured.size == 0 and job.filed.size == 0
+        and job.sorter.filed == earlier.sorter.filed
+      none => job.sorter.cured.size == 0 and job.sorter.filed.size == 0
     }
   }
 
@@ -245,7 +245,7 @@ fn Session.answer(self, question: Question) -> Text {
       some(job) => account.find_letters(job)
       none => account.all_at(@mail.letters, :feeder)
     })
-    :rejects => reports.rejects(@routes, @job.map(job => job.rejects()) else [])
+    :rejects => reports.rejects(@routes, if @job is some(job) { job.sorter.rejects } else { [] })
     :result => reports.result(@routes, @finished_mail())
     :batch => reports.batch_to_rerun(@routes, @finished_mail())
     :help => protocol.usages().map(usage => "usage {usage}\n").join("") + "OK\n"
@@ -269,15 +269,13 @@ fn Session.finished_mail(self) -> List<Letter> {
   // Each letter that was loaded is here once or is rejected once, and never both.
   claim if succeeds and @job is some(job) {
     every letter in @mail.letters {
-      result.count_of(letter)
-          + (job.earlier_rejects + job.sorter.rejects).count(reject => reject.letter == letter)
-        == 1
+      result.count_of(letter) + times_rejected(job.sorter.rejects, letter) == 1
     }
   }
 
   // Filing leaves the mail in order, and once no reject is left it has every letter, once.
-  claim if succeeds and @job is some(job) and job.filed.size > 0 { in_walking_order(result) }
-  claim if succeeds and @job is some(job) and job.all_rejects().size == 0 {
+  claim if succeeds and @job is some(job) and job.sorter.filed.size > 0 { in_walking_order(result) }
+  claim if succeeds and @job is some(job) and job.sorter.rejects.size == 0 {
     every letter in @mail.letters { result.count_of(letter) == 1 }
   }
 
@@ -285,7 +283,8 @@ fn Session.finished_mail(self) -> List<Letter> {
   claim if succeeds and @job is some(job) {
     every letter in result {
       @mail.letters.has(letter)
-        and (gets_through(@mail.flaws, job.sorter.cured, :second, letter) or job.filed.has(letter))
+        and (gets_through(@mail.flaws, job.sorter.cured, :second, letter)
+          or job.sorter.filed.has(letter))
     }
   }
 

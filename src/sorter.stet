@@ -1,5 +1,5 @@
 // The machine, as it takes one batch of letters through both passes.
-part unfeed, proofs/rejects, proofs/sorter, proofs/trays
+part unfeed, filing, proofs/rejects, proofs/sorter, proofs/trays
 
 import ./mail { Flaw, Letter, Mishap, in_walking_order }
 import ./plan { Capacity, Pass, Plan }
@@ -39,11 +39,12 @@ pub type Sorter {
   pub readonly plan: Plan,
   pub readonly capacity: Capacity,
   pub readonly flaws: Map<Size, Flaw>,
-  pub readonly cured: Set<Size>,  // The ids of the letters that have lost their flaws.
+  pub readonly cured: Set<Size> = Set(),  // The ids of the letters that have lost their flaws.
   pub readonly pass: Pass = :first,
   pub readonly feeder: Deque<Letter>,
   pub readonly jam: Letter? = none,
-  pub readonly rejects: List<Reject> = [],
+  pub readonly rejects: List<Reject> = [],  // In a rerun, these are all from the first run.
+  pub readonly filed: List<Letter> = [],    // The rejects that were filed by hand, in that order.
   pub readonly bins: List<List<Letter>>,
   pub readonly rack: List<Tray> = [],        // The trays that are waiting to be fed back.
   pub readonly shelves: List<List<Letter>>,  // What each bin has yielded in the second pass.
@@ -56,7 +57,7 @@ pub type Sorter {
   claim @bins.size == @plan.bins and @shelves.size == @plan.bins
 
   // No letter is lost, copied or changed.
-  claim every method except [give_up_rejects] {
+  claim every method {
     every letter: Letter { @copies(letter) == (old self).copies(letter) }
   }
 
@@ -64,20 +65,27 @@ pub type Sorter {
   claim every bin in @bins { bin.size <= @capacity }
 
   // Letters without flaws are never held back.
-  claim if @flaws.size == 0 { @jam is none and @rejects.size == 0 }
+  claim if @flaws.size == 0 { @jam is none }
+  claim every method except [send_back, file, file_all] {
+    if @flaws.size == 0 { @rejects == old @rejects }
+  }
+
   claim every method { identical(@flaws, old @flaws) }
   claim every method except [send_back] { identical(@cured, old @cured) }
 
   // The order of the letters on the feeder decides exactly which are rejected, and why. Stopping
   // for a jam or a full bin makes no difference.
-  claim every method except [feed_tray, unfeed, send_back, give_up_rejects] {
+  claim every method except [feed_tray, unfeed, send_back, file, file_all] {
     @rejects_due() == (old self).rejects_due()
   }
 
-  // A reject's reason is true, and it stays a reject until it's sent back or given up.
-  claim have_true_reasons(@flaws, @rejects)
+  // A reject's reason is true. A rerun has no flaws to show that by, so Job.is_sorting says it too.
+  claim if @flaws.size > 0 { have_true_reasons(@flaws, @rejects) }
   claim if @jam is some(letter) { jams(@flaws, @pass, letter) }
-  claim every method except [send_back, give_up_rejects] { (old @rejects).is_prefix_of(@rejects) }
+
+  // It stays a reject until it's sent back or filed.
+  claim every method except [send_back, file, file_all] { (old @rejects).is_prefix_of(@rejects) }
+  claim every method except [file, file_all] { @filed == old @filed }
 
   // A letter that's unreadable or jams never gets past the feeder until it's cured.
   claim every bin in @bins { all_get_through(@flaws, @cured, @pass, bin) }
@@ -136,9 +144,17 @@ pub type Sorter {
 
 // How many times a letter is found, in all the places that it could be.
 pub spec fn Sorter.copies(self, letter: Letter) -> Int {
+  @copies_in_run(letter) + times_rejected(@rejects, letter) + @filed.count_of(letter)
+}
+
+pub spec fn times_rejected(rejects: [Reject], letter: Letter) -> Int {
+  rejects.count(reject => reject.letter == letter)
+}
+
+// How many times a letter is found on its way through the two passes, or at the end of them.
+pub spec fn Sorter.copies_in_run(self, letter: Letter) -> Int {
   @feeder.items().count_of(letter)
     + Int(@jam == letter)
-    + @rejects.count(reject => reject.letter == letter)
     + @bins.sum(bin => bin.count_of(letter))
     + @rack.sum(tray => tray.letters.count_of(letter))
     + @shelves.sum(shelf => shelf.count_of(letter))
@@ -149,21 +165,35 @@ pub fn Sorter.new(
   capacity: Capacity,
   letters: [Letter],
   flaws: Map<Size, Flaw>,
-  take cured: Set<Size> = Set(),
 ) -> Sorter {
   require every letter in letters { letter.stop < plan.stops }
   claim every letter: Letter { result.copies(letter) == letters.count_of(letter) }
-  claim identical(result.flaws, flaws) and identical(result.cured, old cured)
-  claim result.misplaced.size == 0
+  claim identical(result.flaws, flaws) and result.cured.size == 0
+  claim result.misplaced.size == 0 and result.rejects.size == 0 and result.filed.size == 0
 
   Sorter {
     plan,
     capacity,
     flaws,
-    cured,
     feeder: Deque.of(copy letters),
     bins: List.filled(plan.bins, List<Letter>()),
     shelves: List.filled(plan.bins, List<Letter>()),
+  }
+}
+
+// The same machine, with just this batch on its feeder and no flaws. The rejects stay with it.
+pub fn Sorter.for_rerun(take self, batch: [Letter]) -> Sorter {
+  proved require every letter in batch { letter.stop < @plan.stops }
+  claim every letter: Letter { result.copies_in_run(letter) == batch.count_of(letter) }
+  claim result.rejects == old @rejects and result.filed == old @filed
+  claim identical(result.cured, old @cured)
+  claim result.flaws.size == 0 and result.misplaced.size == 0
+
+  Sorter {
+    ..Sorter(@plan, @capacity, batch, Map()),
+    cured: @cured,
+    rejects: @rejects,
+    filed: @filed,
   }
 }
 
@@ -266,13 +296,6 @@ pub fn Sorter.send_back(edit self, id: Int) {
   reject = @rejects.remove(find_reject(@rejects, id))
   if reject.carried_by is none { @cured.add(reject.letter.id) }
   @feeder.push_back(reject.letter)
-}
-
-// The caller has to account for them from now on.
-pub fn Sorter.give_up_rejects(edit self) {
-  claim identical(self, Sorter { ..old self, rejects: [] })
-
-  @rejects.clear()
 }
 
 pub fn Sorter.is_full(self, bin: Size) -> Bool {
@@ -392,10 +415,11 @@ pub fn Sorter.is_finished(self) -> Bool { @pass is :second and @rack.is_empty() 
 
 // The second pass's letters, from the first bin to the last.
 pub fn Sorter.output(self) -> List<Letter> {
-  // At the end, each letter is either here or among the rejects.
+  // At the end, each letter is here, unless it's among the rejects or was filed.
   claim if @is_finished() {
     every letter: Letter {
-      result.count_of(letter) + @rejects.count(reject => reject.letter == letter) == @copies(letter)
+      result.count_of(letter) + times_rejected(@rejects, letter) + @filed.count_of(letter)
+        == @copies(letter)
     }
   }
 
