@@ -67,8 +67,48 @@ pub fn Job.start(edit self) -> Halt { @sorter.start() }
 pub fn Job.clear_jam(edit self) { @sorter.clear_jam() }
 pub fn Job.sweep(edit self, bin: Size) -> SweptTo { @sorter.sweep(bin) }
 pub fn Job.try_second_pass(edit self) -> Bool { @sorter.try_second_pass() }
-pub fn Job.feed_tray(edit self, number: Int) { @sorter.feed_tray(number) }
 pub fn Job.unfeed(edit self, numbers: [Int]) -> List<Misplaced> { @sorter.unfeed(numbers) }
+
+// Whether each of these trays can be fed, and is named once.
+pub spec fn Job.can_feed(self, numbers: [Int]) -> Bool {
+  every j, number in numbers {
+    @sorter.can_feed(number) and every i in 0..j { numbers[i] != number }
+  }
+}
+
+// Whether just these trays have stopped waiting to be fed.
+pub spec fn Job.has_fed(self, earlier: Job, numbers: [Int]) -> Bool {
+  every number: Int {
+    @sorter.can_feed(number) == (earlier.sorter.can_feed(number) and not numbers.has(number))
+  }
+}
+
+// Puts trays on the feeder. Like unfeed, it returns the new reports.
+pub fn Job.feed(edit self, numbers: [Int]) -> List<Misplaced> {
+  claim succeeds == (old self).can_feed(numbers)
+  claim if fails { identical(self, old self) }
+
+  claim if succeeds { @has_fed(old self, numbers) }
+  claim if succeeds { @sorter.misplaced == old @sorter.misplaced + result }
+
+  // All the trays are checked first, so that a refusal feeds none of them.
+  for at, number in numbers {
+    invariant @can_feed(numbers[..at])
+
+    _ = @sorter.find_tray(number)
+    if numbers[..at].has(number) { fail Refusal.tray_twice_in_feed(number) }
+  }
+
+  var new_reports = List<Misplaced>()
+  for at, number in numbers {
+    invariant @has_fed(old self, numbers[..at])
+    invariant @sorter.misplaced == old @sorter.misplaced + new_reports
+
+    if @sorter.feed_tray(number) is some(report) { new_reports.push(report) }
+  }
+
+  new_reports
+}
 
 // The reject with this id, among those that can still go back on the feeder.
 pub spec fn Job.returnable(self, id: Int) -> Reject? {

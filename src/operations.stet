@@ -25,11 +25,11 @@ pub fn run(edit job: Job, operation: Operation) -> Text {
 
   // The trainee is told of each new report, and only FEED and UNFEED make one.
   claim if succeeds and operation is :feed(_) {
-    new_report_lines(old job, job).is_prefix_of(result.bytes)
+    new_report_lines(old job, job, []).is_prefix_of(result.bytes)
   }
 
   claim if succeeds and operation is :unfeed(trays) {
-    result.bytes.contains(added_report_lines(old job, job, trays))
+    result.bytes.contains(new_report_lines(old job, job, trays))
   }
 
   claim operation is :feed(_) | :unfeed(_) | :rerun
@@ -73,7 +73,7 @@ pub spec fn is_ready_for(job: Job, operation: Operation) -> Bool {
     :start => not job.sorter.is_finished()
     :sweep(bin) => job.sorter.has_mail_in(bin)
     :sweep_all => any bin in job.sorter.bins { bin.size > 0 }
-    :feed(trays) => not job.sorter.is_finished() and can_feed_all(job, trays)
+    :feed(trays) => not job.sorter.is_finished() and job.can_feed(trays)
     :unfeed(trays) => not job.sorter.is_finished() and job.sorter.can_unfeed(trays)
     :clear => job.sorter.jam is not none
     :rerun => job.finished_mail() returns finished and not in_walking_order(finished)
@@ -100,18 +100,8 @@ pub spec fn has_work_left(job: Job) -> Bool {
     or any tray in job.sorter.rack { job.sorter.can_feed(tray.number) }
 }
 
-spec fn can_feed_all(job: Job, trays: [Int]) -> Bool {
-  every j, number in trays {
-    job.sorter.can_feed(number) and every i in 0..j { trays[i] != number }
-  }
-}
-
-pub spec fn new_report_lines(earlier: Job, job: Job) -> [u8] {
-  known = min(earlier.sorter.misplaced.size, job.sorter.misplaced.size)
-  reports.misplaced_text(job.sorter.misplaced[known..])
-}
-
-pub spec fn added_report_lines(earlier: Job, job: Job, taken_back: [Int]) -> [u8] {
+// The lines for the reports that the earlier job didn't have, once these trays were taken back.
+pub spec fn new_report_lines(earlier: Job, job: Job, taken_back: [Int]) -> [u8] {
   known = min(reports_kept(earlier.sorter.misplaced, taken_back).size, job.sorter.misplaced.size)
   reports.misplaced_text(job.sorter.misplaced[known..])
 }
@@ -124,9 +114,9 @@ fn start(edit job: Job, edit events: Text) -> Text {
   claim job.continues(old job)
   claim job.sorter.has_cause_to_stop()
 
-  earlier = job.sorter.rejects.size
+  already_rejected = job.sorter.rejects.size
   halt = job.start()
-  for reject in job.sorter.rejects[earlier..] { events.add(reject_line(reject)) }
+  for reject in job.sorter.rejects[already_rejected..] { events.add(reject_line(reject)) }
   for bin in 0..job.sorter.bins.size {
     if job.sorter.is_full(bin) { events.add("full bin {bin + 1}\n") }
   }
@@ -175,37 +165,14 @@ fn sweep(edit job: Job, bins: [Size], edit events: Text) -> Text {
 fn feed(edit job: Job, trays: [Int], edit events: Text) -> Text {
   claim job.continues(old job)
   claim if fails { identical(job, old job) }
-
+  claim succeeds == (old job).can_feed(trays)
   claim if succeeds {
-    events.bytes == (old events).bytes + new_report_lines(old job, job)
+    job.has_fed(old job, trays)
+      and events.bytes == (old events).bytes + new_report_lines(old job, job, [])
   }
 
-  claim succeeds == can_feed_all(old job, trays)
-  claim if succeeds {
-    every number: Int {
-      job.sorter.can_feed(number) == ((old job).sorter.can_feed(number) and not trays.has(number))
-    }
-  }
-
-  // All the trays are checked first, so that a refusal feeds none of them.
-  for at, number in trays {
-    invariant can_feed_all(job, trays[..at])
-
-    _ = job.sorter.find_tray(number)
-    if trays[..at].has(number) { fail Refusal.tray_named_twice(number) }
-  }
-
-  earlier = job.sorter.misplaced.size
-  for at, number in trays {
-    invariant every other: Int {
-      job.sorter.can_feed(other)
-        == ((old job).sorter.can_feed(other) and not trays[..at].has(other))
-    }
-
-    job.feed_tray(number)
-  }
-
-  events.add(reports.misplaced_lines(job.sorter.misplaced[earlier..]))
+  new_reports = job.feed(trays)
+  events.add(reports.misplaced_lines(new_reports))
   "feeder {job.sorter.feeder.size}"
 }
 
@@ -215,14 +182,14 @@ fn unfeed(edit job: Job, trays: [Int], edit events: Text) -> Text {
   claim succeeds == (old job).sorter.can_unfeed(trays)
   claim if succeeds {
     job.sorter.has_taken_back((old job).sorter, trays)
-      and events.bytes.ends_with(added_report_lines(old job, job, trays))
+      and events.bytes.ends_with(new_report_lines(old job, job, trays))
   }
 
-  added = job.unfeed(trays)
+  new_reports = job.unfeed(trays)
   for number in trays {
     events.add(reports.tray_line(job.sorter.rack[job.sorter.find_tray(number)]))
   }
 
-  events.add(reports.misplaced_lines(added))
+  events.add(reports.misplaced_lines(new_reports))
   "feeder {job.sorter.feeder.size}"
 }

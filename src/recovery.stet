@@ -35,14 +35,14 @@ pub fn run(edit job: Job, routes: Routes, recovery: Recovery) -> Text {
       "OK feeder {job.sorter.feeder.size}\n"
     }
     :file(ids) => {
-      earlier = job.sorter.filed.size
+      already_filed = job.sorter.filed.size
       job.file(ids)
-      reports.filed(job, earlier)
+      reports.filed(job, already_filed)
     }
     :file_all => {
-      earlier = job.sorter.filed.size
+      already_filed = job.sorter.filed.size
       job.file_all()
-      reports.filed(job, earlier)
+      reports.filed(job, already_filed)
     }
   }
 }

@@ -16,10 +16,10 @@ pub type Refusal =
   | empty_bin
   | first_pass_unfinished
   | no_such_tray(Int)
-  | tray_named_twice(Int)
+  | tray_twice_in_feed(Int)
   | not_fed(Int)
   | tray_begun(Int)
-  | tray_taken_twice(Int)
+  | tray_twice_in_unfeed(Int)
   | no_such_letter(Int)
   | no_jam
   | no_mail
@@ -56,10 +56,10 @@ pub fn Refusal.reply(self) -> Text {
     :empty_bin => "empty-bin there's nothing to sweep"
     :first_pass_unfinished => "first-pass run all the mail, clear any jam and sweep every bin first"
     :no_such_tray(number) => "no-such-tray tray {number} isn't on the rack"
-    :tray_named_twice(number) => "duplicate tray {number} can only be fed once"
+    :tray_twice_in_feed(number) => "duplicate tray {number} can only be fed once"
     :not_fed(number) => "not-fed tray {number} hasn't been fed"
     :tray_begun(number) => "tray-begun a letter from tray {number} has already left the feeder"
-    :tray_taken_twice(number) => "duplicate tray {number} can only be named once"
+    :tray_twice_in_unfeed(number) => "duplicate tray {number} can only be named once"
     :no_such_letter(id) => "no-such-letter letter {id} hasn't been loaded"
     :no_jam => "no-jam there's nothing to clear"
     :no_mail => "no-mail load some letters first"

@@ -104,15 +104,15 @@ pub fn rejects(routes: Routes, current: [Reject]) -> Text {
 }
 
 // Where the filed letters stand now, but for this many that were filed earlier.
-pub fn filed(job: Job, earlier: Size) -> Text {
-  proved require job.sorter.is_finished(), earlier <= job.sorter.filed.size
+pub fn filed(job: Job, already_filed: Size) -> Text {
+  proved require job.sorter.is_finished(), already_filed <= job.sorter.filed.size
 
   mail = job.finished_mail()
   var places = Map<Size, Size>()
   for place, letter in mail { places[letter.id] = place }
 
   var reply = ""
-  for letter in job.sorter.filed[earlier..] {
+  for letter in job.sorter.filed[already_filed..] {
     reply.add("filed letter {letter.id} place {places[letter.id] + 1}\n")
   }
 

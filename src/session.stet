@@ -94,14 +94,14 @@ pub fn Session.respond(edit self, line: [u8]) -> Text {
   claim if succeeds and protocol.parse(line) returns :operate(:feed(_)) {
     old @job is some(earlier)
       and @job is some(job)
-      and operations.new_report_lines(earlier, job).is_prefix_of(result.bytes)
+      and operations.new_report_lines(earlier, job, []).is_prefix_of(result.bytes)
   }
 
   // It's also told of each tray that UNFEED leaves out of sequence.
   claim if succeeds and protocol.parse(line) returns :operate(:unfeed(trays)) {
     old @job is some(earlier)
       and @job is some(job)
-      and result.bytes.contains(operations.added_report_lines(earlier, job, trays))
+      and result.bytes.contains(operations.new_report_lines(earlier, job, trays))
   }
 
   // A ROUTE leaves the route that it names open, or none if it's refused.

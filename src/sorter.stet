@@ -351,15 +351,19 @@ pub fn Sorter.find_tray(self, number: Int) -> Size {
 }
 
 // Puts a tray's letters on the feeder, behind any that are there already. A misplaced tray
-// is noted but still fed. The order of one bin's trays doesn't matter, since any two of their
-// letters that meet in a bin again are for the same stop.
-pub fn Sorter.feed_tray(edit self, number: Int) {
+// is still fed, and its report is returned. The order of one bin's trays doesn't matter, since any
+// two of their letters that meet in a bin again are for the same stop.
+pub fn Sorter.feed_tray(edit self, number: Int) -> Misplaced? {
   // The tray is reported exactly when one from a lower bin was waiting.
   claim if (old @rack).first_where(tray => tray.number == number) is some(fed)
       and old @pass is :second {
     succeeds
       and @misplaced.size
         == old @misplaced.size + Int(any other in old @rack { other.bin < fed.bin })
+  }
+
+  claim if succeeds {
+    @misplaced == if result is some(report) { old @misplaced + [report] } else { old @misplaced }
   }
 
   // The report names this tray, and a waiting one from the lowest bin.
@@ -388,10 +392,6 @@ pub fn Sorter.feed_tray(edit self, number: Int) {
   claim if fails { identical(self, old self) }
 
   tray = @rack.remove(@find_tray(number))
-  if @rack.min_by(other => other.bin) is some(due) and due.bin < tray.bin {
-    @misplaced.push(Misplaced { tray: tray.number, due: due.number })
-  }
-
   push_all(edit @feeder, tray.letters)
   @fed.push(FedTray {
     number: tray.number,
@@ -399,6 +399,12 @@ pub fn Sorter.feed_tray(edit self, number: Int) {
     size: tray.letters.size,
     letters: proof_only(tray.letters),
   })
+
+  due = try @rack.min_by(other => other.bin)
+  if due.bin >= tray.bin { return none }
+  report = Misplaced { tray: tray.number, due: due.number }
+  @misplaced.push(report)
+  report
 }
 
 fn push_all(edit feeder: Deque<Letter>, letters: [Letter]) {

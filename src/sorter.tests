@@ -24,7 +24,7 @@ test "trays that are fed in bin order give walking order" (
   loaded = sorter.feeder.map(letter => letter)
   sorter.run_pass()
   expect sorter.try_second_pass()
-  for tray in sorter.rack.sorted_by(tray => tray.bin) { sorter.feed_tray(tray.number) }
+  for tray in sorter.rack.sorted_by(tray => tray.bin) { _ = sorter.feed_tray(tray.number) }
   sorter.run_pass()
   expect sorter.is_finished()
   expect sorter.output() == loaded.sorted_by(letter => letter.stop)
@@ -48,7 +48,7 @@ test "no tray can be fed until the first pass is over" {
 
   _ = sorter.sweep(1)
   expect sorter.try_second_pass()
-  sorter.feed_tray(1)
+  _ = sorter.feed_tray(1)
   expect sorter.feed_tray(1) fails :no_such_tray(1)
 }
 
@@ -62,7 +62,7 @@ test "a tray is misplaced if one from a lower bin is still on the rack" {
   var sorter = sorter_for([0, 1, 2], 4)
   sorter.run_pass()
   _ = sorter.try_second_pass()
-  for number in order { sorter.feed_tray(number) }
+  for number in order { _ = sorter.feed_tray(number) }
   expect sorter.misplaced.map(misplaced => (Int(misplaced.tray), Int(misplaced.due))) == blamed
 }
 
@@ -70,7 +70,7 @@ test "one bin's trays can go back in either order" {
   var sorter = sorter_for([6, 3, 0], 2)
   sorter.run_pass()
   _ = sorter.try_second_pass()
-  for number in each([1, 2], [2, 1]) { sorter.feed_tray(number) }
+  for number in each([1, 2], [2, 1]) { _ = sorter.feed_tray(number) }
   sorter.run_pass()
   expect sorter.misplaced.is_empty()
   expect sorter.output().map(letter => letter.stop) == [0, 3, 6]

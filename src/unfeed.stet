@@ -88,7 +88,7 @@ fn Sorter.check_unfeed(self, numbers: [Int]) {
   for at, number in numbers {
     place = @fed.find_where(tray => tray.number == number) else fail Refusal.not_fed(number)
     if place < begun { fail Refusal.tray_begun(number) }
-    if numbers[..at].has(number) { fail Refusal.tray_taken_twice(number) }
+    if numbers[..at].has(number) { fail Refusal.tray_twice_in_unfeed(number) }
   }
 }
 
