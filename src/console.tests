@@ -1,6 +1,7 @@
 // A console sends commands at random, and every reply has to be the one that model.tests gives.
 import random { Rng }
 import ./model { Command, Load, Model, Work }
+import ./protocol { Line }
 import ./session { Session }
 
 fn spaced(numbers: [Int]) -> Text { numbers.map(number => "{number}").join(" ") }
@@ -58,10 +59,10 @@ type Comparison {
 fn Comparison.compare(edit self, command: Command, line: Str) -> Text {
   var if_refused = copy @session
   if command is :load(:route(_)) and @model.pass == 0 {
-    expect if_refused.respond("ROUTE") fails :usage(_)
+    expect if_refused.respond(Line("ROUTE")) fails :usage(_)
   }
 
-  reply = @session.respond(line) catch refusal {
+  reply = @session.respond(Line(line)) catch refusal {
     expect @session == if_refused
     refusal.reply().words().list()[..2].join(" ") + "\n"
   }

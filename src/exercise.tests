@@ -1,4 +1,5 @@
 // Helpers for the tests that send commands to a session, and the exercises that they begin with.
+import ./protocol { Line }
 import ./session { Session }
 
 pub data Exercise { session: Session = Session.new() }
@@ -7,13 +8,13 @@ pub fn Exercise.new() -> Exercise { Exercise {} }
 
 // Returns the reply as a console sees it, without the last newline.
 pub fn Exercise.ask(edit self, line: [u8]) -> Text {
-  reply = @session.respond(line) catch refusal { refusal.reply() }
+  reply = @session.respond(Line(line)) catch refusal { refusal.reply() }
   reply.trim_end()
 }
 
 // Sends commands that have to be accepted.
 pub fn Exercise.tell(edit self, lines: [Str]) {
-  for line in lines { _ = @session.respond(line) }
+  for line in lines { _ = @session.respond(Line(line)) }
 }
 
 // Sends a command that has to be refused with an explanation, and returns the word after ERR.

@@ -1,9 +1,9 @@
 // Parses a line into a command. README.md lists the commands.
-import unicode
 import ./mail { Flaw, Percent }
 import ./plan { BinCount, Capacity }
 import ./refusal { Refusal }
-import ./routes { Address, RouteName, plain_apostrophes }
+import ./routes { Address, RouteName }
+import ./spelling
 
 pub type Command = load(Load) | operate(Operation) | recover(Recovery) | ask(Question) | reset
 
@@ -62,41 +62,34 @@ table Verb | usage: Str {
 
 pub fn usages() -> List<Text> { Verb.all.map(verb => copy verb.usage) }
 
-// These come with text that's pasted or saved from an editor, and a trainee can't see them.
-fn is_invisible(c: Char) -> Bool {
-  c is '\u{ad}' | '\u{200b}' | '\u{200e}' | '\u{200f}' | '\u{2060}' | '\u{feff}'
-}
+// A line from the console, decoded and without its invisible characters.
+pub type Line { text: Text, is_utf8: Bool }
 
 // Bytes that aren't UTF-8 become U+FFFD, so that such a line still has a first word.
-fn visible_text(line: [u8]) -> Text {
-  var text = ""
-  for c in line.utf8_lossy().chars {
-    if not is_invisible(c) { text.push_char(c) }
+pub fn Line.new(bytes: [u8]) -> Line {
+  claim never panics
+
+  match bytes.utf8() {
+    some(text) => Line { text: spelling.without_invisibles(text), is_utf8: true }
+    none => Line { text: spelling.without_invisibles(bytes.utf8_lossy()), is_utf8: false }
   }
-
-  text
 }
 
-pub fn is_blank(line: [u8]) -> Bool {
-  line.utf8() is some(text) and text.chars.all(c => c.is_space() or is_invisible(c))
-}
+pub fn Line.is_blank(self) -> Bool { @text.chars.all(c => c.is_space()) }
 
 // Whether the line's first word is ROUTE, whatever is wrong with the rest.
-pub fn is_route(line: [u8]) -> Bool {
-  text = visible_text(line)
-  unicode.words(text).first() is some(first) and Verb.from_name(first.lower_ascii()) == :route
-}
+pub fn Line.is_route(self) -> Bool { verb_of(spelling.words(@text)) == :route }
 
-pub fn parse(line: [u8]) -> Command {
-  claim if succeeds { (result is :load(:route(_))) == is_route(line) }
+pub fn parse(line: Line) -> Command {
+  claim if succeeds { (result is :load(:route(_))) == line.is_route() }
 
-  if line.utf8() is none { fail Refusal.encoding }
-  text = visible_text(line)
-  words = unicode.words(text)
-  first = words.first() else fail Refusal.unknown_command
-  verb = Verb.from_name(first.lower_ascii()) else fail Refusal.unknown_command
+  if not line.is_utf8 { fail Refusal.encoding }
+  words = spelling.words(line.text)
+  verb = verb_of(words) else fail Refusal.unknown_command
   parse_arguments(verb, words[1..]) else fail Refusal.usage(verb.usage)
 }
+
+fn verb_of(words: [Str]) -> Verb? { Verb.from_name((try words.first()).lower_ascii()) }
 
 fn parse_arguments(verb: Verb, arguments: [Str]) -> Command? {
   match (verb, arguments) {
@@ -134,7 +127,9 @@ fn parse_arguments(verb: Verb, arguments: [Str]) -> Command? {
 }
 
 // A curly apostrophe takes three bytes, which mustn't make an address too long to find its stop.
-fn address_to_find(words: [Str]) -> Address? { Address.of(plain_apostrophes(words.join(" "))) }
+fn address_to_find(words: [Str]) -> Address? {
+  Address.of(spelling.plain_apostrophes(words.join(" ")))
+}
 
 fn parse_number(word: Str) -> Int? { word.parse_digits(10) }
 

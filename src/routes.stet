@@ -1,7 +1,7 @@
 // The delivery routes. Stops are numbered from 0 in walking order, straight on from one route to
 // the next, so mail that's in order of stop is also in order for every route.
-import unicode
 import ./refusal { Refusal }
+import ./spelling { key_of }
 
 // These quotas bound one connection's memory.
 const max_routes = 1_000
@@ -11,13 +11,6 @@ pub type RouteName = Text where is_printable(it) and 1 <= it.size <= 32 and not 
 pub type Address = Text where is_printable(it) and 1 <= it.size <= 100
 
 fn is_printable(text: Str) -> Bool { text.chars.all(c => not c.is_unsafe_to_print()) }
-
-pub fn plain_apostrophes(text: Str) -> Text {
-  text.replace("\u{2018}", "'").replace("\u{2019}", "'")
-}
-
-// Two names, or two addresses, are the same if they have the same key.
-fn key_of(text: Str) -> Text { unicode.name_key(plain_apostrophes(text)) }
 
 pub data Stop { route: Size, address: Address }
 

@@ -4,7 +4,7 @@ import ./job { Job, too_many_reruns }
 import ./mail { Letter, Mail, in_walking_order }
 import ./operations
 import ./plan { BinCount, Capacity, Plan }
-import ./protocol { Command, Load, Operation, Question, Recovery }
+import ./protocol { Command, Line, Load, Operation, Question, Recovery }
 import ./recovery
 import ./refusal { Refusal }
 import ./reports
@@ -34,13 +34,13 @@ pub type Session {
 pub fn Session.new() -> Session { Session {} }
 
 // Returns the whole reply, whose last line begins with OK, or fails with a Refusal.
-pub fn Session.respond(edit self, line: [u8]) -> Text {
+pub fn Session.respond(edit self, line: Line) -> Text {
   // A panic would cost the trainee the exercise, and the other claims would say nothing of it.
   claim never panics except [too_many_reruns]
 
   // A refused command changes nothing, except that a ROUTE while loading closes the open route.
   claim if fails {
-    if protocol.is_route(line) and old @job is none {
+    if line.is_route() and old @job is none {
       identical(self, Session { ..old self, routes: (old @routes).closed() })
     } else {
       identical(self, old self)
@@ -105,7 +105,7 @@ pub fn Session.respond(edit self, line: [u8]) -> Text {
   }
 
   // A ROUTE leaves the route that it names open, or none if it's refused.
-  claim if protocol.is_route(line) and old @job is none {
+  claim if line.is_route() and old @job is none {
     if succeeds {
       protocol.parse(line) returns :load(:route(name)) and @routes.has_open(name)
     } else {
@@ -114,7 +114,7 @@ pub fn Session.respond(edit self, line: [u8]) -> Text {
   }
 
   // Short of RESET, no other line changes which route is open.
-  claim if not protocol.is_route(line) and not (protocol.parse(line) returns :reset) {
+  claim if not line.is_route() and not (protocol.parse(line) returns :reset) {
     @routes.open_route() == (old @routes).open_route() and @routes.names == old @routes.names
   }
 
@@ -149,7 +149,7 @@ pub fn Session.respond(edit self, line: [u8]) -> Text {
 
   @carry_out(protocol.parse(line)) catch refusal {
     // The stops that were sent behind a ROUTE aren't meant for the route before it.
-    if @job is none and protocol.is_route(line) { @routes.close_route() }
+    if @job is none and line.is_route() { @routes.close_route() }
     fail refusal
   }
 }

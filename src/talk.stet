@@ -2,7 +2,7 @@
 import net
 import tasks
 import server/listener
-import ./protocol
+import ./protocol { Line }
 import ./refusal { Refusal }
 import ./session { Session }
 
@@ -30,7 +30,7 @@ pub fn handle_connection(edit connection: listener.Connection) {
       continue
     }
 
-    if protocol.is_blank(line) { continue }
+    if line.is_blank() { continue }
 
     reply = session.respond(line) catch refusal {
       if refusal is :unknown_command | :encoding and not has_sent_command {
@@ -47,22 +47,24 @@ pub fn handle_connection(edit connection: listener.Connection) {
 }
 
 // A client that hasn't sent a command has a minute for a line, counted from the line's first byte.
-fn next_line(edit connection: listener.Connection, has_sent_command: Bool) -> List<u8> {
+fn next_line(edit connection: listener.Connection, has_sent_command: Bool) -> Line {
   if has_sent_command { return read_line(edit connection) }
   _ = connection.peek(1)
   tasks.limit_waits(first_line_timeout, () => read_line(edit connection))
 }
 
 // The end of the input also ends a line, since a file's last one may have no ending.
-fn read_line(edit connection: listener.Connection) -> List<u8> {
-  connection.read_line(max_line_size) catch :closed {
+fn read_line(edit connection: listener.Connection) -> Line {
+  bytes = connection.read_line(max_line_size) catch :closed {
     rest = copy connection.buffered()
     if rest.is_empty() { fail listener.EndReason.closed }
     line = rest.strip_suffix("\r") else rest
     if line.size > max_line_size { fail listener.EndReason.too_long }
     connection.skip(rest.size)
-    line
+    return Line(line)
   }
+
+  Line(bytes)
 }
 
 // The listener's own skip_line can't be followed by a reply if it meets the end of the input.

@@ -1,6 +1,8 @@
 // A clumsy trainee does things at random, and then finishes with care. The rules in NOTES.md are
 // checked from the replies alone, as a console would see them.
+import ./exercise { Exercise }
 import ./mail { Flaw }
+import ./protocol { Line }
 import ./session { Session }
 
 type House = Int where 1 <= it <= 9
@@ -36,25 +38,25 @@ type Trainee {
 
 // Three bins, and three routes of three houses each, which are walked from house 1 to house 9.
 fn Trainee.new(letters: [TestLetter], capacity: Small) -> Trainee {
-  var session = Session.new()
-  _ = session.respond("SETUP 3 {capacity}")
+  var exercise = Exercise.new()
+  exercise.tell(["SETUP 3 {capacity}"])
   for house in 1..=9 {
-    if house % 3 == 1 { _ = session.respond("ROUTE from-{house}") }
-    _ = session.respond("STOP house {house}")
+    if house % 3 == 1 { exercise.tell(["ROUTE from-{house}"]) }
+    exercise.tell(["STOP house {house}"])
   }
 
   for at, letter in letters {
-    _ = session.respond("LETTER house {letter.house}")
-    if letter.flaw is some(flaw) { _ = session.respond("FLAW {at + 1} {flaw.name}") }
+    exercise.tell(["LETTER house {letter.house}"])
+    if letter.flaw is some(flaw) { exercise.tell(["FLAW {at + 1} {flaw.name}"]) }
   }
 
-  _ = session.respond("START")
-  Trainee { session, letters: copy letters, capacity }
+  exercise.tell(["START"])
+  Trainee { session: exercise.session, letters: copy letters, capacity }
 }
 
 fn Trainee.ask(edit self, line: Str) -> Text {
   before = copy @session
-  @session.respond(line) catch refusal {
+  @session.respond(Line(line)) catch refusal {
     expect @session == before
     refusal.reply()
   }
