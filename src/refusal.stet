@@ -42,7 +42,7 @@ pub fn Refusal.reply(self) -> Text {
   explanation: Text = match self {
     :unknown_command => "unknown-command HELP lists the commands"
     :encoding => "encoding a line has to be in UTF-8"
-    :too_long(limit) => "too-long a line can have at most {limit} bytes"
+    :too_long(limit) => "too-long {explain_line_limit(limit)}"
     :usage(form) => "usage {form}"
     :over_quota(limit, things) => "quota an exercise can have at most {limit} {things}"
     :no_route => "no-route begin a ROUTE first"
@@ -81,3 +81,6 @@ pub fn Refusal.reply(self) -> Text {
 
   "ERR {explanation}\n"
 }
+
+// A client whose first line is too long is also told this, as it's sent away.
+pub fn explain_line_limit(limit: Int) -> Text { "a line can have at most {limit} bytes" }

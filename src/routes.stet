@@ -53,8 +53,8 @@ pub spec fn Routes.has_open(self, name: RouteName) -> Bool {
 
 pub fn Routes.new() -> Routes { Routes {} }
 
-// Begins a route, or carries on the latest. Returns its name as it was first loaded.
-pub fn Routes.begin_route(edit self, name: RouteName) -> RouteName {
+// Opens a new route, or the latest one again. Returns its name as it was first loaded.
+pub fn Routes.open(edit self, name: RouteName) -> RouteName {
   claim if succeeds { @has_open(name) and @stops == old @stops }
   claim if fails { identical(self, old self) }
   claim if (old @names).last() is some(latest) and key_of(latest) == key_of(name) {
@@ -76,7 +76,7 @@ pub fn Routes.begin_route(edit self, name: RouteName) -> RouteName {
   name
 }
 
-pub fn Routes.close_route(edit self) { @is_latest_open = false }
+pub fn Routes.close(edit self) { @is_latest_open = false }
 
 pub spec fn Routes.closed(self) -> Routes { Routes { ..self, is_latest_open: false } }
 

@@ -149,7 +149,7 @@ pub fn Session.respond(edit self, line: Line) -> Text {
 
   @carry_out(protocol.parse(line)) catch refusal {
     // The stops that were sent behind a ROUTE aren't meant for the route before it.
-    if @job is none and line.is_route() { @routes.close_route() }
+    if @job is none and line.is_route() { @routes.close() }
     fail refusal
   }
 }
@@ -192,7 +192,7 @@ fn Session.load(edit self, load: Load) -> Text {
   if @job is not none { fail Refusal.already_started }
 
   match load {
-    :route(name) => "OK route {@routes.begin_route(name)}\n"
+    :route(name) => "OK route {@routes.open(name)}\n"
     :stop(address) => {
       @routes.add_stop(address)
       "OK {@routes.describe(@routes.stops.size - 1)}\n"

@@ -3,7 +3,7 @@ import net
 import tasks
 import server/listener
 import ./protocol { Line }
-import ./refusal { Refusal }
+import ./refusal { Refusal, explain_line_limit }
 import ./session { Session }
 
 const max_line_size = 1_024
@@ -17,40 +17,54 @@ pub const options: listener.Options = listener.Options {
   limits: tasks.Limits { cpu: :per_slice(10s), memory: 64 << 20 },
 }
 
-// A client whose first line isn't a command may be speaking another protocol, and is sent away.
-// Later on such a line is a mistake, which shouldn't cost the trainee the exercise.
 pub fn handle_connection(edit connection: listener.Connection) {
-  var session = Session.new(), has_sent_command = false
+  var session = Session.new()
+  if admit(edit connection, edit session) { serve_trainee(edit connection, edit session) }
+}
+
+// Answers a client's first line, and returns whether the client may stay. If that line is slow, too
+// long or not a command, the client may be speaking another protocol, and is sent away. Until it's
+// admitted, a full server can also evict it.
+fn admit(edit connection: listener.Connection, edit session: Session) -> Bool {
+  line = read_first_line(edit connection)
+  reply = session.respond(line) catch refusal {
+    if refusal is :unknown_command | :encoding {
+      connection.send(refusal.reply())
+      return false
+    }
+
+    refusal.reply()
+  }
+
+  connection.evict_when_full = :never  // Or a full server would end a slow typist's exercise.
+  connection.send(reply)
+  true
+}
+
+// Blank lines don't count. The time limit runs from a line's first byte.
+fn read_first_line(edit connection: listener.Connection) -> Line {
+  loop {
+    connection.mark_idle()
+    _ = connection.peek(1)
+    line = tasks.limit_waits(first_line_timeout, () => read_line(edit connection))
+    if not line.is_blank() { return line }
+  }
+}
+
+// From here on a bad line is a mistake, which shouldn't cost the trainee the exercise.
+fn serve_trainee(edit connection: listener.Connection, edit session: Session) {
   loop {
     connection.mark_idle()  // A shutdown doesn't wait for a connection that is between requests.
-    line = next_line(edit connection, has_sent_command) catch :too_long {
-      if not has_sent_command { fail listener.EndReason.too_long }
+    line = read_line(edit connection) catch :too_long {
       skip_line(edit connection)
       connection.send(Refusal.too_long(max_line_size).reply())
       continue
     }
 
     if line.is_blank() { continue }
-
-    reply = session.respond(line) catch refusal {
-      if refusal is :unknown_command | :encoding and not has_sent_command {
-        return connection.send(refusal.reply())
-      }
-
-      refusal.reply()
-    }
-
-    has_sent_command = true
-    connection.evict_when_full = :never  // Or a full server would end a slow typist's exercise.
+    reply = session.respond(line) catch refusal { refusal.reply() }
     connection.send(reply)
   }
-}
-
-// A client that hasn't sent a command has a minute for a line, counted from the line's first byte.
-fn next_line(edit connection: listener.Connection, has_sent_command: Bool) -> Line {
-  if has_sent_command { return read_line(edit connection) }
-  _ = connection.peek(1)
-  tasks.limit_waits(first_line_timeout, () => read_line(edit connection))
 }
 
 // The end of the input also ends a line, since a file's last one may have no ending.
@@ -81,7 +95,7 @@ pub fn send_goodbye(socket: net.Conn, reason: listener.EndReason) {
   match reason {
     :full => _ = Net.write(socket, "BYE every sorter is in use\n")
     :idle => _ = Net.write(socket, "BYE the console was silent for too long\n")
-    :too_long => _ = Net.write(socket, "BYE a line can have at most {max_line_size} bytes\n")
+    :too_long => _ = Net.write(socket, "BYE {explain_line_limit(max_line_size)}\n")
     :draining => _ = Net.write(socket, "BYE the server is stopping\n")
     :stopped(_) | :closed | :aborted => {}
   }
