@@ -1,4 +1,6 @@
 // One trainee's exercise. It carries out each command and words the reply, and never waits.
+part proofs/session
+
 import ./account
 import ./job { Job, too_many_reruns }
 import ./mail { Letter, Mail, in_walking_order }
@@ -8,7 +10,7 @@ import ./protocol { Command, Line, Load, Operation, Question, Recovery }
 import ./recovery
 import ./refusal { Refusal }
 import ./reports
-import ./routes { Routes, Stop }
+import ./routes { Address, Routes, Stop }
 import ./sorter { Sorter, gets_through, times_rejected }
 
 pub type Session {
@@ -33,33 +35,60 @@ pub type Session {
 
 pub fn Session.new() -> Session { Session {} }
 
-// Returns the whole reply, whose last line begins with OK, or fails with a Refusal.
+// Returns the whole reply, whose last line begins with OK, or fails with a Refusal. The claims go
+// in the order of an exercise, and each names the rules in NOTES.md that it serves.
 pub fn Session.respond(edit self, line: Line) -> Text {
   // A panic would cost the trainee the exercise, and the other claims would say nothing of it.
   claim never panics except [too_many_reruns]
 
-  // A refused command changes nothing, except that a ROUTE while loading closes the open route.
-  claim if fails {
-    if line.is_route() and old @job is none {
-      identical(self, Session { ..old self, routes: (old @routes).closed() })
+  // Rule 14: a ROUTE while loading leaves the route that it names open, or none if it's refused.
+  // That's the only change that any refused line makes.
+  claim if line.is_route() and old @job is none {
+    if succeeds {
+      protocol.parse(line) returns :load(:route(name)) and @routes.has_open(name)
     } else {
-      identical(self, old self)
+      @has_only_closed_route(old self)
     }
+  } else if fails {
+    identical(self, old self)
   }
 
-  // Sorting begins exactly when there's mail, and the bins can tell the stops apart.
+  // Rule 14: short of RESET, no other line changes which route is open.
+  claim line.is_route() or protocol.parse(line) returns :reset or @keeps_open_route(old self)
+
+  // Rule 14: STOP adds its address to the end of the open route, and no other line adds a stop.
+  claim if succeeds and protocol.parse(line) returns :load(:stop(address)) {
+    @has_added_stop(old self, address)
+  } else {
+    @routes.stops.size <= old @routes.stops.size
+  }
+
+  // Rule 1: LETTER adds one letter, for the stop that has its address.
+  claim if succeeds and protocol.parse(line) returns :load(:letter(address)) {
+    @has_added_letter(old self, address)
+  }
+
+  // Rule 2: only RESET takes away what was loaded, or changes it once sorting has begun.
+  claim if protocol.parse(line) returns command { command is :reset or @keeps_loaded(old self) }
+
+  // Rule 3: sorting begins exactly when there's mail, and the bins can tell the stops apart.
   claim if protocol.parse(line) returns :operate(:start) and old @job is none {
     succeeds == (@mail.letters.size > 0 and @routes.stops.size <= @bins * @bins)
       and succeeds == (@job is not none)
   }
 
-  // From then on, whatever the machine is ready for is accepted and done, and nothing else is.
+  // Rules 5, 6, 11 and 12: from then on, just what the machine is ready for is accepted and done.
   claim if protocol.parse(line) returns :operate(operation) and old @job is some(earlier) {
     succeeds == operations.is_ready_for(earlier, operation)
       and if succeeds and @job is some(job) { operations.has_carried_out(earlier, job, operation) }
   }
 
-  // The same goes for what the rules allow with the rejects.
+  // Rule 4: the console is told of each tray that FEED or UNFEED leaves out of sequence.
+  claim if succeeds and protocol.parse(line) returns command {
+    @has_told_reports(old self, command, result.bytes)
+  }
+
+  // Rules 8 and 9: just what the rules allow with the rejects is accepted and done.
   claim if protocol.parse(line) returns :recover(action) {
     succeeds == (old @job is some(earlier) and recovery.is_allowed(earlier, old @routes, action))
       and if succeeds and old @job is some(earlier) and @job is some(job) {
@@ -67,82 +96,19 @@ pub fn Session.respond(edit self, line: Line) -> Text {
       }
   }
 
-  // No other command takes a letter from the rejects, cures one or files one.
-  claim if protocol.parse(line) returns command
-      and command is not :recover(_)
-      and @job is some(job) {
-    match old @job {
-      some(earlier) => earlier.sorter.rejects.is_prefix_of(job.sorter.rejects)
-        and identical(job.sorter.cured, earlier.sorter.cured)
-        and job.sorter.filed == earlier.sorter.filed
-      none => job.sorter.cured.size == 0 and job.sorter.filed.size == 0
+  // Rules 7 and 10: no other command takes a letter from the rejects, cures one or files one.
+  claim if protocol.parse(line) returns command {
+    command is :recover(_) or @keeps_rejects(old self)
+  }
+
+  // Rule 10: an unreadable letter is only cured by a KEY that names it.
+  claim every id: Size {
+    if @has_made_readable(old self, id) {
+      protocol.parse(line) returns :recover(:key(keyed, _)) and keyed == id
     }
   }
 
-  // An unreadable letter is only cured by a KEY that names it.
-  claim if old @job is some(earlier) and @job is some(job) {
-    every id: Size {
-      if @mail.flaws.get(id) is some(:unreadable)
-          and job.sorter.cured.has(id)
-          and not earlier.sorter.cured.has(id) {
-        protocol.parse(line) returns :recover(:key(keyed, _)) and keyed == id
-      }
-    }
-  }
-
-  // The console is told of each tray that FEED finds misplaced.
-  claim if succeeds and protocol.parse(line) returns :operate(:feed(_)) {
-    old @job is some(earlier)
-      and @job is some(job)
-      and operations.new_report_lines(earlier, job, []).is_prefix_of(result.bytes)
-  }
-
-  // It's also told of each tray that UNFEED leaves out of sequence.
-  claim if succeeds and protocol.parse(line) returns :operate(:unfeed(trays)) {
-    old @job is some(earlier)
-      and @job is some(job)
-      and result.bytes.contains(operations.new_report_lines(earlier, job, trays))
-  }
-
-  // A ROUTE leaves the route that it names open, or none if it's refused.
-  claim if line.is_route() and old @job is none {
-    if succeeds {
-      protocol.parse(line) returns :load(:route(name)) and @routes.has_open(name)
-    } else {
-      @routes.open_route() is none
-    }
-  }
-
-  // Short of RESET, no other line changes which route is open.
-  claim if not line.is_route() and not (protocol.parse(line) returns :reset) {
-    @routes.open_route() == (old @routes).open_route() and @routes.names == old @routes.names
-  }
-
-  // STOP adds its address to the end of the open route, and no other line adds a stop.
-  claim if succeeds and protocol.parse(line) returns :load(:stop(address)) {
-    (old @routes).open_route() is some(route)
-      and @routes.stops == old @routes.stops + [Stop { route, address }]
-  } else {
-    @routes.stops.size <= old @routes.stops.size
-  }
-
-  // LETTER adds one letter, for the stop that has its address.
-  claim if succeeds and protocol.parse(line) returns :load(:letter(address)) {
-    @mail.letters.last() is some(letter)
-      and @mail.letters == old @mail.letters + [letter]
-      and @routes.stops[letter.stop].has_address(address)
-  }
-
-  // Only RESET takes away what was loaded, or changes it once sorting has begun.
-  claim if protocol.parse(line) returns command and command is not :reset {
-    (old @mail.letters).is_prefix_of(@mail.letters)
-      and (old @routes.stops).is_prefix_of(@routes.stops)
-      and if old @job is not none {
-        @job is not none and identical(@mail, old @mail) and identical(@routes, old @routes)
-      }
-  }
-
-  // RESULT is worded from the mail that finished_mail's claims describe.
+  // Rules 1, 2 and 8: RESULT is worded from the mail that finished_mail's claims describe.
   claim if succeeds and protocol.parse(line) returns :ask(:result) {
     result == reports.result(@routes, @finished_mail())
   }
@@ -175,19 +141,12 @@ fn Session.load(edit self, load: Load) -> Text {
   claim if succeeds {
     match load {
       :route(name) => @routes.has_open(name) and @routes.stops == old @routes.stops
-      :stop(address) => (old @routes).open_route() is some(route)
-        and @routes.stops == old @routes.stops + [Stop { route, address }]
-        and @routes.open_route() == route
-        and @routes.names == old @routes.names
+      :stop(address) => @has_added_stop(old self, address) and @keeps_open_route(old self)
       else => identical(@routes, old @routes)
     }
   }
 
-  claim if succeeds and load is :letter(address) {
-    @mail.letters.last() is some(letter)
-      and @mail.letters == old @mail.letters + [letter]
-      and @routes.stops[letter.stop].has_address(address)
-  }
+  claim if succeeds and load is :letter(address) { @has_added_letter(old self, address) }
 
   if @job is not none { fail Refusal.already_started }
 
