@@ -70,12 +70,13 @@ pub fn Line.new(bytes: [u8]) -> Line {
   claim never panics
 
   match bytes.utf8() {
+    some(text) if spelling.is_blank(text) => Line { text: "", is_utf8: true }  // This saves a copy.
     some(text) => Line { text: spelling.without_invisibles(text), is_utf8: true }
     none => Line { text: spelling.without_invisibles(bytes.utf8_lossy()), is_utf8: false }
   }
 }
 
-pub fn Line.is_blank(self) -> Bool { @text.chars.all(c => c.is_space()) }
+pub fn Line.is_blank(self) -> Bool { @text.is_empty() }
 
 // Whether the line's first word is ROUTE, whatever is wrong with the rest.
 pub fn Line.is_route(self) -> Bool { verb_of(spelling.words(@text)) == :route }

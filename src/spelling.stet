@@ -7,6 +7,8 @@ fn is_invisible(c: Char) -> Bool {
   c is '\u{ad}' | '\u{200b}' | '\u{200e}' | '\u{200f}' | '\u{2060}' | '\u{feff}'
 }
 
+pub fn is_blank(text: Str) -> Bool { text.chars.all(c => c.is_space() or is_invisible(c)) }
+
 pub fn without_invisibles(text: Str) -> Text {
   var visible = ""
   for c in text.chars {
