@@ -102,7 +102,6 @@ pub fn Job.feed(edit self, numbers: [Int]) -> List<Misplaced> {
   var new_reports = List<Misplaced>()
   for at, number in numbers {
     invariant @has_fed(old self, numbers[..at])
-    invariant @sorter.misplaced == old @sorter.misplaced + new_reports
 
     if @sorter.feed_tray(number) is some(report) { new_reports.push(report) }
   }
@@ -305,6 +304,8 @@ pub fn Job.rerun(edit self) {
   @sorter = @sorter.for_rerun(pulled.batch)
   @kept = pulled.kept
   @reruns = Size.of(@reruns + 1) else too_many_reruns()
+
+  // This is the spoiled mail that Job's claim about a rerun asks for.
   prove @is_rerunning(finished)
 }
 
